@@ -18,3 +18,5 @@ pub data Valley { lanes: List<Rect>, yards: List<Rect>, strips: List<Strip> }
 pub fn Valley.farm_count(self) -> Size { @yards.size }
 
 pub fn Valley.is_beside_lane(self, plot: Rect) -> Bool { @lanes.any(lane => lane.adjoins(plot)) }
+
+pub fn Valley.strip_ids(self) -> List<StripId> { List.filled_by(@strips.size, id => StripId(id)) }
