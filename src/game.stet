@@ -1,5 +1,41 @@
-// One game: who runs it.
+// One game: who is in it, and who holds what.
+import ./deal { Deal, FarmCount, deal }
+import ./leases { Leases, Stranded }
+import ./valley { FarmId }
 
 pub type Name = Text where 1 <= it.char_count() <= 100
 
-pub data Game { name: Name, agent: Text }
+// `players` has the member who plays each farm, or none while the farm is vacant.
+pub data Game { name: Name, agent: Text, invitation: Text, players: List<Text?>, leases: Leases }
+  where players.size == leases.valley.yards.size
+
+// What the agent chooses.
+pub data Setup { name: Name, farms: FarmCount, seed: Int }
+
+pub fn Game.new(setup: Setup, agent: Str, invitation: Str) -> Game {
+  Deal { valley, tenants } = deal(setup.farms, setup.seed)
+  leases = Leases(valley, tenants) catch Stranded(_) { panic("a deal leaves no strip stranded") }
+  Game { name: setup.name, agent, invitation, players: List.filled(setup.farms, none), leases }
+}
+
+pub type Role = agent | player(FarmId)
+
+pub fn Game.role_of(self, member: Str) -> Role? {
+  claim match result {
+    some(:agent) => @agent == member
+    some(:player(farm)) => farm < @players.size and @players[farm] == member
+    none => @agent != member and not @players.any(player => player == member)
+  }
+
+  if member == @agent { return :agent }
+  :player(try @players.find_where(player => player == member))
+}
+
+pub type SeatRefusal = already_in_game | no_vacant_farm
+
+// Gives a newcomer the first vacant farm. Nobody gets two, or they could consent for both.
+pub fn Game.seat(edit self, member: Str) {
+  if @role_of(member) is not none { fail SeatRefusal.already_in_game }
+  farm = @players.find_where(player => player is none) else fail SeatRefusal.no_vacant_farm
+  @players[farm] = member
+}

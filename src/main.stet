@@ -7,10 +7,20 @@ import server/auth
 import server/config
 import server/http
 import server/members
+import server/private_rows
 import server/saved_state
+import ./access
 import ./accounts
 import ./game_routes
 import ./state { database }
+
+// A route can read a game's rows only for someone who is in it, or who has its invitation.
+claim never uses private_rows.read_as except [
+  access.viewer_for,
+  access.writer_for,
+  access.invited_to,
+  state.State.remove_member,
+]
 
 fn add_routes(edit router: http.Router<Text>) {
   accounts.add_routes(edit router)

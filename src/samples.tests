@@ -1,4 +1,5 @@
 // A valley that's small enough to work out by hand.
+import ./game { Game }
 import ./geometry { Rect }
 import ./leases { Leases, Move }
 import ./valley { FarmId, Soil, Strip, StripId, Valley }
@@ -33,6 +34,16 @@ fn strip(column: Int, row: Int, soil: Soil) -> Strip {
 
 // Farm 0 has the first and last columns, farm 1 the second, and farm 2 the third.
 pub fn small_leases() -> Leases { Leases(small_valley(), [0, 1, 2, 0, 0, 1, 0]) }
+
+pub fn small_game() -> Game {
+  Game {
+    name: "Dale",
+    agent: "agent",
+    invitation: "come in",
+    players: ["ann", "bo", "cy"],
+    leases: small_leases(),
+  }
+}
 
 pub fn give(strip_id: StripId, from: FarmId, to: FarmId) -> Move {
   Move { strip: strip_id, from, to }

@@ -5,12 +5,16 @@ import server/saved_state { Tx }
 import server/store
 import ./game { Game }
 
-pub data GameIndexes { agent: store.Index<Text> }
+pub data GameIndexes { agent: store.Index<Text>, member: store.Index<Text> }
 
 pub GameIndexes is store.Indexes<Text, Private<Game>> {
   fn add_keys(edit self, _id: Text, stored: Private<Game>) {
     game = stored.read_for_index(@agent)
     @agent.add(game.agent)
+    @member.add(game.agent)
+    for player in game.players {
+      if player is some(member) { @member.add(member) }
+    }
   }
 }
 
@@ -23,10 +27,33 @@ pub State is store.Tables
 
 pub const database = saved_state.Database<State>.new()
 
-// Deletes the games that a removed member ran. The library calls it as that member.
-pub fn State.remove_member(edit self, edit tx: Tx, _member_id: Str) {
+pub fn State.add_game(edit self, id: Str, take game: Game) { @games.insert(id, Private(id, game)) }
+
+pub fn State.save_game(edit self, id: Str, take game: Game) { @games.put(id, Private(id, game)) }
+
+pub fn State.remove_game(edit self, id: Str) {
   State { games: _ } = self  // A new table won't compile until it's listed here.
-  for id in @games.all_with_key(it => it.agent, tx.user_id).keys() { @games.remove(id) }
+  @games.remove(id)
+}
+
+// Deletes the games that a removed member ran, and vacates the farms that they played. The library
+// calls it as that member.
+pub fn State.remove_member(edit self, edit tx: Tx, _member_id: Str) {
+  for id in @games.all_with_key(it => it.member, tx.user_id).keys() {
+    var game = contents(@games.get(id) else panic("the index lists only games that exist"))
+    match game.role_of(tx.user_id) else panic("the index lists only the member's games") {
+      :agent => @remove_game(id)
+      :player(farm) => {
+        game.players[farm] = none
+        @save_game(id, game)
+      }
+    }
+  }
+}
+
+// Keep this private, since it reads any game's rows.
+fn contents<T: Copy>(stored: Private<T>) -> T {
+  stored.read(private_rows.read_as(stored.owner)) else panic("a row's owner can read it")
 }
 
 pub State is saved_state.Stored {

@@ -1,5 +1,6 @@
 // These tests break each rule in `State.rules` on purpose. The routes never do, so nothing else
 // would notice if a rule were weakened or removed.
+import ./samples { small_game }
 
 // Returns the rule that `user_id` would break by making this edit, if any.
 fn broken_rule(before: State, user_id: Str, make_edit: fn(edit State)) -> Text? {
@@ -10,9 +11,7 @@ fn broken_rule(before: State, user_id: Str, make_edit: fn(edit State)) -> Text? 
 }
 
 fn add_games(edit state: State, count: Int) {
-  for i in 0..count {
-    state.games.put("{i}", Private("{i}", Game { name: "Dale", agent: "agent" }))
-  }
+  for i in 0..count { state.games.put("{i}", Private("{i}", small_game())) }
 }
 
 test "an agent runs at most 100 games" {

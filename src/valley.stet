@@ -20,3 +20,5 @@ pub fn Valley.farm_count(self) -> Size { @yards.size }
 pub fn Valley.is_beside_lane(self, plot: Rect) -> Bool { @lanes.any(lane => lane.adjoins(plot)) }
 
 pub fn Valley.strip_ids(self) -> List<StripId> { List.filled_by(@strips.size, id => StripId(id)) }
+
+pub fn Valley.farm_ids(self) -> List<FarmId> { List.filled_by(@yards.size, id => FarmId(id)) }

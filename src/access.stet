@@ -1,0 +1,63 @@
+// Who may do what. Handlers look inside rows only through these functions.
+//
+// A game's agent and its players see all of it, apart from the invitation, which is the agent's to
+// hand out. To anyone else, the game doesn't exist.
+import error
+import sha256
+import server/http
+import server/private_rows { Private, Reader }
+import server/saved_state { Tx }
+import ./game { Game, Role }
+import ./state { State }
+import ./valley { FarmId }
+
+// Someone who is in a game, and that game as it was when they were let in.
+pub check Viewer { reader: Reader, role: Role, pub readonly game: Game }
+
+pub fn viewer_for(state: State, caller: http.SignedIn<Text>, game_id: Str) -> Viewer {
+  admit(state, caller.id, game_id)
+}
+
+// The same, for whoever a change is made for.
+pub fn writer_for(state: State, tx: Tx, game_id: Str) -> Viewer {
+  admit(state, tx.user_id, game_id)
+}
+
+fn admit(state: State, member: Str, game_id: Str) -> Viewer {
+  claim if succeeds {
+    result.reader.owner == game_id and result.game.role_of(member) == result.role
+  }
+
+  reader = private_rows.read_as(game_id)
+  game = find_game(state, reader)
+  role = error.found(game.role_of(member))
+  Viewer { reader, role, game }
+}
+
+// The game that an invitation is for. A wrong one gets the same 404 as a game that doesn't exist.
+pub fn invited_to(state: State, game_id: Str, invitation: Str) -> Game {
+  game = find_game(state, private_rows.read_as(game_id))
+  error.found(if sha256.constant_time_eq(game.invitation, invitation) { some(game) } else { none })
+}
+
+fn find_game(state: State, reader: Reader) -> Game {
+  stored = error.found(state.games.get(reader.owner))
+  error.found(copy stored.read(reader))
+}
+
+pub fn Viewer.game_id(self) -> Str { @reader.owner }
+
+// The agent has none.
+pub fn Viewer.farm(self) -> FarmId? {
+  if @role is :player(farm) { farm } else { none }
+}
+
+pub fn Viewer.invitation(self) -> Text? {
+  if @role is :agent { @game.invitation } else { none }
+}
+
+pub fn Viewer.must_be_agent(self) {
+  if @role is not :agent {
+    fail error.forbidden("Only the agent may do this.", code: "not_agent")
+  }
+}
