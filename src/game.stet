@@ -1,13 +1,20 @@
 // One game: who is in it, and who holds what.
 import ./deal { Deal, FarmCount, deal }
 import ./leases { Leases, Stranded }
+import ./rents { RentRoll }
 import ./valley { FarmId }
 
 pub type Name = Text where 1 <= it.char_count() <= 100
 
 // `players` has the member who plays each farm, or none while the farm is vacant.
-pub data Game { name: Name, agent: Text, invitation: Text, players: List<Text?>, leases: Leases }
-  where players.size == leases.valley.yards.size
+pub data Game {
+  name: Name,
+  agent: Text,
+  invitation: Text,
+  players: List<Text?>,
+  leases: Leases,
+  rent_roll: RentRoll,
+} where players.size == leases.valley.yards.size, rent_roll.net.size == players.size
 
 // What the agent chooses.
 pub data Setup { name: Name, farms: FarmCount, seed: Int }
@@ -15,7 +22,14 @@ pub data Setup { name: Name, farms: FarmCount, seed: Int }
 pub fn Game.new(setup: Setup, agent: Str, invitation: Str) -> Game {
   Deal { valley, tenants } = deal(setup.farms, setup.seed)
   leases = Leases(valley, tenants) catch Stranded(_) { panic("a deal leaves no strip stranded") }
-  Game { name: setup.name, agent, invitation, players: List.filled(setup.farms, none), leases }
+  Game {
+    name: setup.name,
+    agent,
+    invitation,
+    players: List.filled(setup.farms, none),
+    leases,
+    rent_roll: RentRoll(setup.farms),
+  }
 }
 
 pub type Role = agent | player(FarmId)

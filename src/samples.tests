@@ -2,6 +2,7 @@
 import ./game { Game }
 import ./geometry { Rect }
 import ./leases { Leases, Move }
+import ./rents { RentRoll }
 import ./valley { FarmId, Soil, Strip, StripId, Valley }
 
 // Each strip is 30 m wide and 100 m long. The yards of farms 0, 1 and 2 are across the road.
@@ -42,6 +43,7 @@ pub fn small_game() -> Game {
     invitation: "come in",
     players: ["ann", "bo", "cy"],
     leases: small_leases(),
+    rent_roll: RentRoll(3),
   }
 }
 

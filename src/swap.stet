@@ -1,0 +1,149 @@
+// A swap among two or more farms, from its proposal to the consent that makes it happen.
+import json { Json }
+import server/store
+import ./game { Game }
+import ./leases { Move, Stranded }
+import ./rents { Rent }
+import ./valley { FarmId, StripId }
+
+pub data Terms is Json { moves: List<Move>, rents: List<Rent> = [] }
+
+// A party is any farm that would give or get a strip, or pay or receive rent.
+pub fn Terms.parties(self) -> List<FarmId> {
+  claim every farm: FarmId { result.has(farm) == @names(farm) }
+
+  var farms = List<FarmId>()
+  for move in @moves {
+    farms.push_unique(move.from)
+    farms.push_unique(move.to)
+  }
+
+  for rent in @rents {
+    farms.push_unique(rent.payer)
+    farms.push_unique(rent.payee)
+  }
+
+  farms.sorted()
+}
+
+pub spec fn Terms.names(self, farm: FarmId) -> Bool {
+  @moves.any(move => move.from == farm or move.to == farm)
+    or @rents.any(rent => rent.payer == farm or rent.payee == farm)
+}
+
+pub type Refusal =
+  | no_moves
+  | strip_named_twice
+  | same_farm
+  | no_such_farm(FarmId)
+  | no_such_strip(StripId)
+  | not_tenant(Move)
+  | no_way_in(List<StripId>)
+  | not_a_party
+  | not_open(Status)
+
+// The game as it would be if these terms were carried out. Fails with a `Refusal` if they can't be.
+pub fn Terms.applied_to(self, game: Game) -> Game {
+  claim if succeeds { @were_carried_out(game, result) }
+
+  if @moves.is_empty() { fail Refusal.no_moves }
+  if not leases.are_distinct(@moves) { fail Refusal.strip_named_twice }
+  for rent in @rents { check_farms(game, rent.payer, rent.payee) }
+  for move in @moves {
+    check_farms(game, move.from, move.to)
+    tenant = game.leases.tenants.get(move.strip) else fail Refusal.no_such_strip(move.strip)
+    if tenant != move.from { fail Refusal.not_tenant(move) }
+  }
+
+  new_leases = game.leases.after(@moves) catch Stranded(e) { fail Refusal.no_way_in(e.strips) }
+  Game { ..game, leases: new_leases, rent_roll: game.rent_roll.after(@rents) }
+}
+
+fn check_farms(game: Game, giver: FarmId, taker: FarmId) {
+  if max(giver, taker) >= game.players.size { fail Refusal.no_such_farm(max(giver, taker)) }
+  if giver == taker { fail Refusal.same_farm }
+}
+
+pub spec fn Terms.were_carried_out(self, before: Game, after: Game) -> Bool {
+  leases.differ_by(before.leases, after.leases, @moves)
+    and rents.differ_by(before.rent_roll, after.rent_roll, @rents)
+}
+
+// A swap lapses when something that its parties relied on has changed.
+pub type Status = open | agreed | declined | lapsed
+pub Status is Json
+
+pub type Swap {
+  pub readonly proposer: FarmId,
+  pub readonly terms: Terms,
+  pub readonly consents: List<FarmId> = [],
+  pub readonly status: Status = :open,
+}
+  // allow(slow-guard): there's at most one consent for each farm.
+  claim if @status is :agreed {
+    (every move in @terms.moves { @consents.has(move.from) and @consents.has(move.to) })
+      and every rent in @terms.rents { @consents.has(rent.payer) and @consents.has(rent.payee) }
+  }
+
+pub Swap is store.Row
+pub Swap is Equal
+
+// To propose a swap is to consent to it.
+pub fn Swap.propose(proposer: FarmId, take terms: Terms, game: Game) -> Swap {
+  claim if succeeds { result.status is :open and result.consents == [proposer] }
+
+  _ = terms.applied_to(game)
+  if not terms.parties().has(proposer) { fail Refusal.not_a_party }
+  Swap { proposer, terms, consents: [proposer] }
+}
+
+// Adds a party's consent, and carries the swap out if that was the last one needed.
+pub fn Swap.consent(edit self, farm: FarmId, edit game: Game) {
+  claim @terms == old @terms
+  claim if fails { identical(self, old self) }
+  claim every other in @consents { other == farm or (old @consents).has(other) }
+
+  // The swap happens in full and only once, or the game is left as it was.
+  claim if succeeds and @status is :agreed {
+    old @status is :open and @terms.were_carried_out(old game, game)
+  } else {
+    identical(game, old game)
+  }
+
+  // No farm loses a strip, gains one or has its rent changed unless it has consented.
+  claim every strip, tenant in game.leases.tenants {
+    (old game).leases.tenants.get(strip) is some(was)
+      and (tenant == was or (@consents.has(was) and @consents.has(tenant)))
+  }
+
+  claim every other, net in game.rent_roll.net {
+    (old game).rent_roll.net.get(other) == net or @consents.has(other)
+  }
+
+  @check_may_answer(farm)
+
+  // Another swap may have taken away a way in since this one was proposed.
+  swapped = @terms.applied_to(game)
+  @consents.push_unique(farm)
+  if @terms.parties().all(party => @consents.has(party)) {
+    @status = :agreed
+    game = swapped
+  }
+}
+
+// Any party may call off an open swap, even one that has consented to it.
+pub fn Swap.decline(edit self, farm: FarmId) {
+  @check_may_answer(farm)
+  @status = :declined
+}
+
+pub fn Swap.lapse(edit self) {
+  require @status is :open
+
+  @status = :lapsed
+}
+
+fn Swap.check_may_answer(self, farm: FarmId) {
+  if not @terms.parties().has(farm) { fail Refusal.not_a_party }
+  if @status is not :open { fail Refusal.not_open(@status) }
+}
