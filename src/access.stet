@@ -9,6 +9,7 @@ import server/private_rows { Private, Reader }
 import server/saved_state { Tx }
 import ./game { Game, Role }
 import ./state { State }
+import ./swap { Swap }
 import ./valley { FarmId }
 
 // Someone who is in a game, and that game as it was when they were let in.
@@ -60,4 +61,16 @@ pub fn Viewer.must_be_agent(self) {
   if @role is not :agent {
     fail error.forbidden("Only the agent may do this.", code: "not_agent")
   }
+}
+
+// The farm that the viewer answers for. The agent answers for none.
+pub fn Viewer.own_farm(self) -> FarmId {
+  @farm() else fail error.forbidden("Only a player may do this.", code: "not_player")
+}
+
+// Returns none if the row belongs to another game.
+pub fn Viewer.open<T: Copy>(self, stored: Private<T>) -> T? { stored.read(@reader) }
+
+pub fn Viewer.swap(self, state: State, id: Str) -> Swap {
+  error.found(@open(error.found(state.swaps.get((@game_id(), id)))))
 }

@@ -13,18 +13,22 @@ import ./access
 import ./accounts
 import ./game_routes
 import ./state { database }
+import ./swap_routes
 
 // A route can read a game's rows only for someone who is in it, or who has its invitation.
 claim never uses private_rows.read_as except [
   access.viewer_for,
   access.writer_for,
   access.invited_to,
+  state.State.lapse_swaps,
   state.State.remove_member,
+  state.State.rules,
 ]
 
 fn add_routes(edit router: http.Router<Text>) {
   accounts.add_routes(edit router)
   game_routes.add_routes(edit router)
+  swap_routes.add_routes(edit router)
   router.health("/healthz", () => true)
 }
 

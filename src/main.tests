@@ -4,6 +4,10 @@ import tasks
 import server/access_test { Customer }
 import server/request_search
 import server/scenarios { Reply, TestClient, anonymous, as_user, wait }
+import ./leases { Move }
+import ./rents { Rent }
+import ./samples { give }
+import ./swap { Terms }
 
 fn with_server(scenario: fn()) { scenarios.run(main, scenario) }
 
@@ -103,11 +107,148 @@ test "a deleted account leaves its farm vacant, and ends the games that it ran" 
   })
 }
 
+// ## Swaps
+
+data ShownStrip is json.Json { id: Size, tenant: Size, way_in: List<Size> }
+
+fn Match.strips(self) -> List<ShownStrip> {
+  json.try_decode<List<ShownStrip>>(@show().json_at("strips")) else panic("unreadable strips")
+}
+
+fn Match.tenants(self) -> List<Size> { @strips().map(strip => strip.tenant) }
+
+// A move of a strip that's beside a lane, and isn't the way in to any other.
+fn Match.spare(self, from: Size, to: Size) -> Move {
+  strips = @strips()
+  spare = strips.first_where(strip => {
+    strip.tenant == from and strips.count(other => other.way_in[0] == strip.id) == 1
+  }) else panic("each farm starts with several")
+
+  give(spare.id, from, to)
+}
+
+// Each farm passes a strip to the next, and farm 0 pays farm 2.
+fn Match.ring(self) -> Terms {
+  Terms {
+    moves: [@spare(0, 1), @spare(1, 2), @spare(2, 0)],
+    rents: [Rent { payer: 0, payee: 2, amount: 40 }],
+  }
+}
+
+fn Match.propose(self, farm: Size, terms: Terms) -> Reply {
+  @players[farm].post("{@path}/swaps", json.encode(terms))
+}
+
+// Proposes a swap, and returns its path.
+fn Match.offer(self, farm: Size, terms: Terms) -> Text {
+  "{@path}/swaps/{@propose(farm, terms).text_at("id")}"
+}
+
+fn Match.consent(self, farm: Size, offer: Str) -> Reply {
+  @players[farm].post("{offer}/consent", "")
+}
+
+fn Match.status(self, offer: Str) -> Text { @agent.get(offer).text_at("status") }
+
+fn moved(take tenants: List<Size>, moves: [Move]) -> List<Size> {
+  for move in moves { tenants[move.strip] = move.to }
+  tenants
+}
+
+test "no strip moves until the last party consents" with scenarios {
+  with_server(() => {
+    game = Match("dale")
+    (before, terms) = (game.tenants(), game.ring())
+    offer = game.offer(0, terms)
+    expect game.consent(1, offer).json_at("consents") == "[0,1]"
+    expect game.agent.post("{offer}/consent", "").text_at("error") == "not_player"
+    expect game.tenants() == before
+    expect game.agent.get("{game.path}/swaps").int_at("items.size") == 1
+
+    expect game.consent(2, offer).text_at("status") == "agreed"
+    expect game.tenants() == moved(before, terms.moves)
+    expect game.agent.get("{game.path}/swaps").int_at("items.size") == 0
+    expect game.agent.get("{game.path}/swaps?status=agreed").int_at("items.size") == 1
+  })
+}
+
+test "a player in another game can't see or answer a swap" with scenarios {
+  with_server(() => {
+    (game, other) = (Match("dale"), Match("fell"))
+    offer = game.offer(0, game.ring())
+    for path in [offer, offer.replace(game.path, other.path)] {
+      expect other.players[1].get(path).status() == 404
+      expect other.consent(1, path).status() == 404
+    }
+  })
+}
+
+test "a swap that would strand a strip is refused, and says which" with scenarios {
+  with_server(() => {
+    game = Match("dale")
+    back = game.strips().first_where(strip => strip.way_in.size == 2) else panic("no back strip")
+    front = give(back.way_in[0], back.tenant, (back.tenant + 1) % 3)
+    refused = game.propose(back.tenant, Terms { moves: [front] })
+    expect refused.status() == 409
+    expect refused.text_at("message") == "These strips would have no way in: {back.id}"
+  })
+}
+
+test "when two farms race for one strip, one gets it and the other swap lapses" with scenarios {
+  with_server(() => {
+    game = Match("dale")
+    (before, moves) = (game.tenants(), [game.spare(0, 1), game.spare(0, 2)])
+    offers = moves.map(move => game.offer(0, Terms { moves: [move] }))
+    unrelated = game.offer(1, Terms { moves: [game.spare(1, 2)] })
+    statuses =
+      simulate(only: [], () => tasks.map_index(2, i => game.consent(i + 1, offers[i]).status()))
+    expect statuses.sorted() == [200, 409]
+
+    winner = if statuses[0] == 200 { 0 } else { 1 }
+    expect game.tenants() == moved(before, [moves[winner]])
+    expect game.status(offers[1 - winner]) == "lapsed" and game.status(unrelated) == "open"
+  })
+}
+
+test "when the last consent races with backing out, just one of them counts" with scenarios {
+  with_server(() => {
+    game = Match("dale")
+    (before, move) = (game.tenants(), game.spare(0, 1))
+    offer = game.offer(0, Terms { moves: [move] })
+    answers = ["decline", "consent"]
+    statuses = simulate(
+      only: [],
+      () => tasks.map_index(2, i => game.players[i].post("{offer}/{answers[i]}", "").status()),
+    )
+    expect statuses.sorted() == [200, 409]
+    expect game.tenants() == if statuses[0] == 200 { before } else { moved(before, [move]) }
+  })
+}
+
+test "whatever fails, a swap is saved whole or not at all" with scenarios {
+  with_server(() => {
+    game = Match("dale")
+    (before, terms) = (game.tenants(), game.ring())
+    offer = game.offer(0, terms)
+    replies = simulate(() => tasks.map_index(2, i => game.consent(i + 1, offer)))
+
+    is_agreed = game.status(offer) == "agreed"
+    expect game.tenants() == if is_agreed { moved(before, terms.moves) } else { before }
+    expect is_agreed or not replies.all(reply => reply.end is :status(200))
+
+    for farm in 1..3 { _ = game.consent(farm, offer) }
+    expect game.tenants() == moved(before, terms.moves)
+  })
+}
+
 // ## Every route
 // These tests find the routes by themselves. To them, a customer is one game and its people.
 
 fn set_up_customer(name: Str) -> Customer {
   game = Match(name)
+  expect game.consent(1, game.offer(0, Terms { moves: [game.spare(0, 1)] })).status() == 200
+  expect game.players[1].post("{game.offer(0, game.ring())}/decline", "").status() == 200
+  _ = game.offer(0, game.ring())
   Customer { people: [game.agent] + game.players }
 }
 

@@ -1,9 +1,10 @@
 // These tests break each rule in `State.rules` on purpose. The routes never do, so nothing else
 // would notice if a rule were weakened or removed.
-import ./samples { small_game }
+import ./rents { Rent }
+import ./samples { give, small_game }
 
 // Returns the rule that `user_id` would break by making this edit, if any.
-fn broken_rule(before: State, user_id: Str, make_edit: fn(edit State)) -> Text? {
+fn broken_rule<E>(before: State, user_id: Str, make_edit: fn(edit State) fails E) -> Text? {
   var after = copy before, tx = saved_state.fake_tx(user_id, Moment.epoch())
   make_edit(edit after)
   saved_state.run_rules(before, after, edit tx)
@@ -18,4 +19,84 @@ test "an agent runs at most 100 games" {
   expect broken_rule(State {}, "agent", state => add_games(edit state, 100)) is none
   expect broken_rule(State {}, "agent", state => add_games(edit state, 101))
     == "You run too many games. Delete one first."
+}
+
+fn offer() -> Swap {
+  Swap.propose(0, Terms { moves: [give(3, 0, 2), give(2, 2, 0)] }, small_game())
+}
+
+// Ann, who plays farm 0, has offered a swap to Cy.
+fn with_offer() -> State {
+  var state = State {}
+  state.add_game("g", small_game())
+  state.add_swap("g", "s", offer())
+  state
+}
+
+fn accept(edit state: State) {
+  var game = small_game(), swap = offer()
+  swap.consent(2, edit game)
+  state.save_swap("g", "s", swap)
+  state.save_game("g", game)
+}
+
+fn move_one_strip(edit state: State) {
+  state.save_game("g", Terms { moves: [give(3, 0, 2)] }.applied_to(small_game()))
+}
+
+test "strips and rents change only by an agreed swap" {
+  rule = "strips and rents change only by an agreed swap"
+  expect broken_rule(with_offer(), "cy", move_one_strip) == rule
+
+  var game = small_game()
+  game.rent_roll = game.rent_roll.after([Rent { payer: 0, payee: 2, amount: 1 }])
+  expect broken_rule(with_offer(), "cy", state => state.save_game("g", game)) == rule
+}
+
+test "half a swap can't be saved" {
+  expect broken_rule(with_offer(), "cy", state => {
+    accept(edit state)
+    move_one_strip(edit state)
+  }) == "an agreed swap is carried out exactly"
+}
+
+test "only a farm's player consents for it" {
+  rule = "only a farm's player consents for it"
+  expect broken_rule(with_offer(), "cy", accept) is none
+  expect broken_rule(with_offer(), each("ann", "agent", ""), accept) == rule
+  expect broken_rule(with_offer(), "cy", state => state.add_swap("g", "forged", offer())) == rule
+}
+
+test "a swap's terms and its outcome are final" {
+  rule = "a swap's terms and its outcome are final"
+  worse = Swap.propose(0, Terms { moves: [give(3, 0, 2)] }, small_game())
+  expect broken_rule(with_offer(), "cy", state => state.save_swap("g", "s", worse)) == rule
+
+  var agreed = with_offer()
+  accept(edit agreed)
+  expect broken_rule(agreed, "ann", state => state.save_swap("g", "s", offer())) == rule
+  expect broken_rule(agreed, "ann", state => state.swaps.remove(("g", "s"))) == rule
+  expect broken_rule(agreed, "agent", state => state.remove_game("g")) is none
+}
+
+// The rule that Ann would break by adding this many copies of a swap to her one offer.
+fn after_adding(count: Int, swap: Swap) -> Text? {
+  broken_rule(with_offer(), "ann", state => for i in 0..count { state.add_swap("g", "{i}", swap) })
+}
+
+test "a farm has at most 20 open proposals, and 500 in all" {
+  var swap = offer()
+  expect after_adding(19, swap) is none
+  expect after_adding(20, swap) == "You have too many open proposals. Decline one first."
+
+  swap.decline(0)
+  expect after_adding(499, swap) is none
+  expect after_adding(500, swap) == "You have proposed too many swaps in this game."
+}
+
+test "a removed player's open swaps lapse, and a removed agent's are deleted" {
+  (member, status) = each(("bo", some(Status.open)), ("ann", some(Status.lapsed)), ("agent", none))
+  var state = with_offer(), tx = saved_state.fake_tx(member, Moment.epoch())
+  state.remove_member(edit tx, member)
+  expect state.swaps.get(("g", "s")).map(stored => contents(stored).status) == status
 }

@@ -31,6 +31,11 @@ pub spec fn Terms.names(self, farm: FarmId) -> Bool {
     or @rents.any(rent => rent.payer == farm or rent.payee == farm)
 }
 
+pub fn Terms.shares_strip_with(self, other: Terms) -> Bool {
+  strips = Set.of(@moves.map(move => move.strip))
+  other.moves.any(move => strips.has(move.strip))
+}
+
 pub type Refusal =
   | no_moves
   | strip_named_twice
