@@ -8,6 +8,7 @@ import server/http
 import server/private_rows { Private, Reader }
 import server/saved_state { Tx }
 import ./game { Game, Role }
+import ./season { Report }
 import ./state { State }
 import ./swap { Swap }
 import ./valley { FarmId }
@@ -73,4 +74,8 @@ pub fn Viewer.open<T: Copy>(self, stored: Private<T>) -> T? { stored.read(@reade
 
 pub fn Viewer.swap(self, state: State, id: Str) -> Swap {
   error.found(@open(error.found(state.swaps.get((@game_id(), id)))))
+}
+
+pub fn Viewer.report(self, state: State, number: Int) -> Report {
+  error.found(@open(error.found(state.reports.get((@game_id(), number)))))
 }

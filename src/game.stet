@@ -1,10 +1,11 @@
-// One game: who is in it, and who holds what.
+// One game: who is in it, who holds what, and which season it is.
 import ./deal { Deal, FarmCount, deal }
 import ./leases { Leases, Stranded }
 import ./rents { RentRoll }
 import ./valley { FarmId }
 
 pub type Name = Text where 1 <= it.char_count() <= 100
+pub type SeasonCount = Int where 1 <= it <= 100
 
 // `players` has the member who plays each farm, or none while the farm is vacant.
 pub data Game {
@@ -14,10 +15,13 @@ pub data Game {
   players: List<Text?>,
   leases: Leases,
   rent_roll: RentRoll,
+  dealt: Leases,  // the leases before any swap
+  season_count: SeasonCount,
+  season: Int = 1,
 } where players.size == leases.valley.yards.size, rent_roll.net.size == players.size
 
 // What the agent chooses.
-pub data Setup { name: Name, farms: FarmCount, seed: Int }
+pub data Setup { name: Name, farms: FarmCount, seasons: SeasonCount, seed: Int }
 
 pub fn Game.new(setup: Setup, agent: Str, invitation: Str) -> Game {
   Deal { valley, tenants } = deal(setup.farms, setup.seed)
@@ -29,8 +33,12 @@ pub fn Game.new(setup: Setup, agent: Str, invitation: Str) -> Game {
     players: List.filled(setup.farms, none),
     leases,
     rent_roll: RentRoll(setup.farms),
+    dealt: leases,
+    season_count: setup.seasons,
   }
 }
+
+pub fn Game.is_over(self) -> Bool { @season > @season_count }
 
 pub type Role = agent | player(FarmId)
 

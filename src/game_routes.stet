@@ -7,7 +7,7 @@ import server/members { Members }
 import server/verbs { Verbs }
 import ./access { Viewer }
 import ./deal { FarmCount }
-import ./game { Game, Name, Setup }
+import ./game { Game, Name, SeasonCount, Setup }
 import ./geometry { Rect }
 import ./paging { Page, Wanted }
 import ./state { database }
@@ -22,10 +22,11 @@ pub fn add_routes(edit router: http.Router<Text>) {
   router.write("POST /games/:id/players", take_farm)
 }
 
-data NewGame is Json { name: Name, farms: FarmCount, seed: Int? = none }
+data NewGame is Json { name: Name, farms: FarmCount, seasons: SeasonCount = 6, seed: Int? = none }
 
 fn create(caller: SignedIn<Text>, request: Request, new: NewGame) -> Response {
-  setup = Setup { name: new.name, farms: new.farms, seed: new.seed else Random.below(1 << 48) }
+  seed = new.seed else Random.below(1 << 48)
+  setup = Setup { name: new.name, farms: new.farms, seasons: new.seasons, seed }
   invitation = "{uuid.v4(Random.bytes(16))}"
   database.write(request, caller, (state, tx) => {
     id = tx.new_id()
@@ -91,6 +92,8 @@ data GameView is Json {
   name: Text,
   invitation: Text?,
   your_farm: FarmId?,
+  season: Int?,  // none once the game is over
+  seasons: Int,
   farms: List<FarmView>,
   lanes: List<Rect>,
   strips: List<StripView>,
@@ -104,6 +107,8 @@ fn game_view(viewer: Viewer, accounts: Members) -> GameView {
     name: game.name,
     invitation: viewer.invitation(),
     your_farm: viewer.farm(),
+    season: if game.is_over() { none } else { game.season },
+    seasons: game.season_count,
     farms: valley.farm_ids().map(farm => farm_view(game, farm, accounts)),
     lanes: valley.lanes,
     strips: valley.strip_ids().map(strip => strip_view(game, strip)),

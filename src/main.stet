@@ -12,6 +12,7 @@ import server/saved_state
 import ./access
 import ./accounts
 import ./game_routes
+import ./season_routes
 import ./state { database }
 import ./swap_routes
 
@@ -29,6 +30,7 @@ fn add_routes(edit router: http.Router<Text>) {
   accounts.add_routes(edit router)
   game_routes.add_routes(edit router)
   swap_routes.add_routes(edit router)
+  season_routes.add_routes(edit router)
   router.health("/healthz", () => true)
 }
 

@@ -7,6 +7,7 @@ import server/scenarios { Reply, TestClient, anonymous, as_user, wait }
 import ./leases { Move }
 import ./rents { Rent }
 import ./samples { give }
+import ./season { Report }
 import ./swap { Terms }
 
 fn with_server(scenario: fn()) { scenarios.run(main, scenario) }
@@ -241,6 +242,84 @@ test "whatever fails, a swap is saved whole or not at all" with scenarios {
   })
 }
 
+// ## Seasons
+
+fn Match.close(self, number: Int) -> Reply { @agent.post("{@path}/seasons/{number}/close", "") }
+
+// The tenant of each strip, going by a season's report.
+fn reported_tenants(reply: Reply) -> List<Size> {
+  var held = List<(Size, Size)>()
+  for account in json.decode<Report>(reply.body).farms {
+    for strip in account.fields.flat_map(worked => worked.field.strips) {
+      held.push((strip, account.farm))
+    }
+  }
+
+  held.sort()
+  for i, (strip, _) in held { expect strip == i }
+  held.map(((_, tenant)) => tenant)
+}
+
+test "a whole game: each season charges each strip to the one farm that then held it"
+    with scenarios {
+  with_server(() => {
+    game = Match("dale")
+    var history = List<List<Size>>()
+    for number in 1..=6 {
+      offer = game.offer(0, game.ring())
+      for farm in 1..3 { expect game.consent(farm, offer).status() == 200 }
+      history.push(game.tenants())
+      expect game.close(number).int_at("farms.2.rent") == 40 * number
+    }
+
+    for i, tenants in history {
+      expect reported_tenants(game.players[1].get("{game.path}/seasons/{i + 1}")) == tenants
+    }
+
+    standings = game.players[1].get("{game.path}/standings")
+    expect standings.int_at("seasons_played") == 6 and standings.json_at("is_over") == "true"
+    expect game.propose(0, game.ring()).text_at("error") == "game_over"
+    expect game.close(7).status() == 409
+  })
+}
+
+test "only the agent ends a season" with scenarios {
+  with_server(() => {
+    game = Match("dale")
+    expect game.players[0].post("{game.path}/seasons/1/close", "").status() == 403
+    expect game.agent.get("{game.path}/seasons/1").status() == 404
+  })
+}
+
+test "a swap that races with the season's end is wholly in its report, or lapses" with scenarios {
+  with_server(() => {
+    game = Match("dale")
+    (before, terms) = (game.tenants(), game.ring())
+    offer = game.offer(0, terms)
+    expect game.consent(1, offer).status() == 200
+    (answer, report) =
+      simulate(only: [], () => tasks.all(() => game.consent(2, offer), () => game.close(1)))
+
+    outcome = (game.status(offer), reported_tenants(report), report.int_at("farms.0.rent"))
+    if answer.status() == 200 {
+      expect outcome == ("agreed", moved(before, terms.moves), -40)
+    } else {
+      expect outcome == ("lapsed", before, 0)
+    }
+  })
+}
+
+test "whatever fails, a season ends once and keeps the report that was sent" with scenarios {
+  with_server(() => {
+    game = Match.without_players("dale")
+    replies = simulate(() => tasks.map_index(2, _ => game.close(1))) + [game.close(1)]
+    saved = game.agent.get("{game.path}/seasons/1")
+    sent = replies.filter(reply => reply.end is :status(200))
+    expect sent.size <= 1 and sent.all(reply => reply.body == saved.body)
+    expect saved.status() == 200 and game.show().int_at("season") == 2
+  })
+}
+
 // ## Every route
 // These tests find the routes by themselves. To them, a customer is one game and its people.
 
@@ -248,6 +327,7 @@ fn set_up_customer(name: Str) -> Customer {
   game = Match(name)
   expect game.consent(1, game.offer(0, Terms { moves: [game.spare(0, 1)] })).status() == 200
   expect game.players[1].post("{game.offer(0, game.ring())}/decline", "").status() == 200
+  expect game.close(1).status() == 200
   _ = game.offer(0, game.ring())
   Customer { people: [game.agent] + game.players }
 }

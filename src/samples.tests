@@ -44,6 +44,8 @@ pub fn small_game() -> Game {
     players: ["ann", "bo", "cy"],
     leases: small_leases(),
     rent_roll: RentRoll(3),
+    dealt: small_leases(),
+    season_count: 2,
   }
 }
 

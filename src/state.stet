@@ -4,6 +4,7 @@ import server/private_rows { Private }
 import server/saved_state { Tx }
 import server/store
 import ./game { Game }
+import ./season { Report }
 import ./swap { Status, Swap, Terms }
 import ./valley { FarmId }
 
@@ -39,6 +40,7 @@ pub SwapIndexes is store.Indexes<(Text, Text), Private<Swap>> {
 pub type State {
   pub games: store.Table<Text, Private<Game>, store.InMemory, GameIndexes> = store.Table(),
   pub swaps: store.Table<(Text, Text), Private<Swap>, store.InMemory, SwapIndexes> = store.Table(),
+  pub reports: store.Table<(Text, Int), Private<Report>> = store.Table(),
 }
 
 pub State is store.Tables
@@ -50,9 +52,15 @@ pub fn State.add_game(edit self, id: Str, take game: Game) { @games.insert(id, P
 pub fn State.save_game(edit self, id: Str, take game: Game) { @games.put(id, Private(id, game)) }
 
 pub fn State.remove_game(edit self, id: Str) {
-  State { games: _, swaps: _ } = self  // A new table won't compile until it's listed here.
+  // A new table won't compile until it's listed here.
+  State { games: _, swaps: _, reports: _ } = self
   @games.remove(id)
   _ = @swaps.remove_range(:under(id))
+  _ = @reports.remove_range(:under(id))
+}
+
+pub fn State.add_report(edit self, game_id: Str, take report: Report) {
+  @reports.insert((game_id, report.season), Private(game_id, report))
 }
 
 pub fn State.add_swap(edit self, game_id: Str, id: Str, take swap: Swap) {
@@ -64,12 +72,13 @@ pub fn State.save_swap(edit self, game_id: Str, id: Str, take swap: Swap) {
 }
 
 // Which of a game's open swaps can no longer stand.
-pub type Lapsing = moving_a_strip_of(Terms) | with_party(FarmId)
+pub type Lapsing = all | moving_a_strip_of(Terms) | with_party(FarmId)
 
 pub fn State.lapse_swaps(edit self, game_id: Str, which: Lapsing) {
   for (key, stored) in @swaps.all_with_key(it => it.status, (game_id, Status.open.name)).to_list() {
     var swap = contents(stored)
     lapses = match which {
+      :all => true
       :moving_a_strip_of(terms) => swap.terms.shares_strip_with(terms)
       :with_party(farm) => swap.terms.parties().has(farm)
     }
@@ -109,7 +118,7 @@ pub State is saved_state.Stored {
 
   // This runs after every change, whichever route made it. If a rule is broken, nothing is saved.
   fn rules(before: State, after: State, edit tx: Tx) {
-    State { games, swaps } = after  // A new table won't compile until it's listed here.
+    State { games, swaps, reports } = after  // A new table won't compile until it's listed here.
 
     only_by_swap = games.all_changes(before.games, (id, _, _) => {
       (some(was), some(now)) = (before.game(id), after.game(id)) else return true
@@ -149,6 +158,9 @@ pub State is saved_state.Stored {
     })
 
     tx.guard_rule("a swap's terms and its outcome are final", is_binding)
+
+    reports_stand = reports.all_old_rows(before.reports, stored => not games.has(stored.owner))
+    tx.guard_rule("a season's report never changes", reports_stand)
 
     // These limits are for each farm, so that one player can't use up another's share.
     few_open = swaps.all_new_values(

@@ -1,5 +1,6 @@
 // These tests break each rule in `State.rules` on purpose. The routes never do, so nothing else
 // would notice if a rule were weakened or removed.
+import ./books { Weather }
 import ./rents { Rent }
 import ./samples { give, small_game }
 
@@ -77,6 +78,24 @@ test "a swap's terms and its outcome are final" {
   expect broken_rule(agreed, "ann", state => state.save_swap("g", "s", offer())) == rule
   expect broken_rule(agreed, "ann", state => state.swaps.remove(("g", "s"))) == rule
   expect broken_rule(agreed, "agent", state => state.remove_game("g")) is none
+}
+
+fn first_report(weather: Weather) -> Private<Report> {
+  var game = small_game()
+  Private("g", season.close(edit game, 1, weather))
+}
+
+test "a season's report never changes, but goes when its game does" {
+  rule = "a season's report never changes"
+  var played = with_offer()
+  played.reports.put(("g", 1), first_report(:dry))
+  expect broken_rule(played, "agent", state => state.reports.put(("g", 1), first_report(:wet)))
+    == rule
+  expect broken_rule(played, "agent", state => state.reports.remove(("g", 1))) == rule
+  expect broken_rule(played, "agent", state => state.remove_game("g")) is none
+
+  played.remove_game("g")
+  expect played.reports.size() == 0
 }
 
 // The rule that Ann would break by adding this many copies of a swap to her one offer.

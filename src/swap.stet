@@ -37,6 +37,7 @@ pub fn Terms.shares_strip_with(self, other: Terms) -> Bool {
 }
 
 pub type Refusal =
+  | game_over
   | no_moves
   | strip_named_twice
   | same_farm
@@ -51,6 +52,7 @@ pub type Refusal =
 pub fn Terms.applied_to(self, game: Game) -> Game {
   claim if succeeds { @were_carried_out(game, result) }
 
+  if game.is_over() { fail Refusal.game_over }
   if @moves.is_empty() { fail Refusal.no_moves }
   if not leases.are_distinct(@moves) { fail Refusal.strip_named_twice }
   for rent in @rents { check_farms(game, rent.payer, rent.payee) }

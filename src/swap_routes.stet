@@ -79,6 +79,7 @@ fn decline(caller: SignedIn<Text>, request: Request, id: Str, swap_id: Str) -> R
 
 fn explain(refusal: Refusal) -> error.Error {
   match refusal {
+    :game_over => error.conflict("The last season has ended.", code: "game_over")
     :no_moves => error.bad_request("A swap has to move a strip.", code: "no_moves")
     :strip_named_twice =>
       error.bad_request("A strip can move only once in a swap.", code: "strip_named_twice")
