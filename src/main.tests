@@ -173,12 +173,31 @@ test "no strip moves until the last party consents" with scenarios {
   })
 }
 
+test "terms can be weighed before and after they're proposed, which changes nothing"
+    with scenarios {
+  with_server(() => {
+    game = Match("dale")
+    (terms, player) = (game.ring(), game.players[1])
+    outlook = player.get("{game.path}/outlook")
+    weighed = player.post("{game.path}/forecast", json.encode(terms))
+    offer = game.offer(0, terms)
+    expect player.get("{offer}/forecast").body == weighed.body
+    expect player.get("{game.path}/outlook").body == outlook.body
+
+    for farm in 1..3 { expect game.consent(farm, offer).status() == 200 }
+    expect player.get("{offer}/forecast").text_at("error") == "not_open"
+    expect player.get("{game.path}/outlook").int_at("farms.1.margin")
+      == outlook.int_at("farms.1.margin") + weighed.int_at("changes.1.margin")
+  })
+}
+
 test "a player in another game can't see or answer a swap" with scenarios {
   with_server(() => {
     (game, other) = (Match("dale"), Match("fell"))
     offer = game.offer(0, game.ring())
     for path in [offer, offer.replace(game.path, other.path)] {
       expect other.players[1].get(path).status() == 404
+      expect other.players[1].get("{path}/forecast").status() == 404
       expect other.consent(1, path).status() == 404
     }
   })
@@ -328,6 +347,7 @@ fn set_up_customer(name: Str) -> Customer {
   expect game.consent(1, game.offer(0, Terms { moves: [game.spare(0, 1)] })).status() == 200
   expect game.players[1].post("{game.offer(0, game.ring())}/decline", "").status() == 200
   expect game.close(1).status() == 200
+  expect game.agent.post("{game.path}/forecast", json.encode(game.ring())).status() == 200
   _ = game.offer(0, game.ring())
   Customer { people: [game.agent] + game.players }
 }
@@ -339,6 +359,20 @@ test "each route keeps games apart" with scenarios {
   access_test.run(with_server, set_up_customer, [
     :shared_input("POST /games/:id/players", "invitation"),
   ])
+}
+
+// The test above knows a leak by its text, and these replies have only numbers.
+test "an outsider can't read a game's figures" with scenarios {
+  with_server(() => {
+    (game, outsider) = (Match("dale"), Match("fell").agent)
+    expect game.close(1).status() == 200
+    for (client, status) in [(game.agent, 200), (outsider, 404)] {
+      expect client.post("{game.path}/forecast", json.encode(game.ring())).status() == status
+      for page in ["outlook", "standings", "seasons/1"] {
+        expect client.get("{game.path}/{page}").status() == status
+      }
+    }
+  })
 }
 
 // This sends thousands of generated requests, and fails if one breaks a rule in state.stet, causes

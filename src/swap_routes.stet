@@ -1,9 +1,12 @@
-// The routes by which players propose swaps and answer them.
+// The routes by which players weigh swaps, propose them and answer them.
 import error
 import json { Json }
 import server/http { Created, Reply, Request, Response, SignedIn }
 import server/verbs { Verbs }
 import ./access
+import ./books { FarmAccount }
+import ./forecast { Effect }
+import ./game { Game }
 import ./leases { Move }
 import ./paging { Page, PageSize }
 import ./rents { Rent }
@@ -17,6 +20,9 @@ pub fn add_routes(edit router: http.Router<Text>) {
   router.read("GET /games/:id/swaps/:swap_id", show)
   router.write("POST /games/:id/swaps/:swap_id/consent", consent)
   router.write("POST /games/:id/swaps/:swap_id/decline", decline)
+  router.read("GET /games/:id/outlook", show_outlook)
+  router.read("POST /games/:id/forecast", forecast_terms)
+  router.read("GET /games/:id/swaps/:swap_id/forecast", forecast_swap)
 }
 
 fn propose(caller: SignedIn<Text>, request: Request, id: Str, terms: Terms) -> Response {
@@ -74,6 +80,34 @@ fn decline(caller: SignedIn<Text>, request: Request, id: Str, swap_id: Str) -> R
     swap.decline(farm) catch refusal { fail explain(refusal) }
     state.save_swap(id, swap_id, swap)
     http.json_of(200, swap_view(swap_id, swap))
+  })
+}
+
+data Outlook is Json { farms: List<FarmAccount> }
+
+fn show_outlook(caller: SignedIn<Text>, request: Request, id: Str) -> Outlook {
+  database.read(request, state => {
+    Outlook { farms: forecast.outlook(access.viewer_for(state, caller, id).game) }
+  })
+}
+
+data Forecast is Json { changes: List<Effect> }
+
+fn Forecast.new(terms: Terms, game: Game) -> Forecast {
+  changes = forecast.effects(terms, game) catch refusal { fail explain(refusal) }
+  Forecast { changes }
+}
+
+fn forecast_terms(caller: SignedIn<Text>, request: Request, id: Str, terms: Terms) -> Forecast {
+  database.read(request, state => Forecast(terms, access.viewer_for(state, caller, id).game))
+}
+
+fn forecast_swap(caller: SignedIn<Text>, request: Request, id: Str, swap_id: Str) -> Forecast {
+  database.read(request, state => {
+    viewer = access.viewer_for(state, caller, id)
+    swap = viewer.swap(state, swap_id)
+    if swap.status is not :open { fail explain(:not_open(swap.status)) }
+    Forecast(swap.terms, viewer.game)
   })
 }
 
