@@ -4,11 +4,13 @@ import json { Json }
 import uuid
 import server/http { Created, Reply, Request, Response, SignedIn }
 import server/members { Members }
+import server/page
 import server/verbs { Verbs }
 import ./access { Viewer }
 import ./deal { FarmCount }
 import ./game { Game, Name, SeasonCount, Setup }
 import ./geometry { Rect }
+import ./map_page
 import ./paging { Page, Wanted }
 import ./state { database }
 import ./valley { FarmId, Soil, StripId }
@@ -18,6 +20,7 @@ pub fn add_routes(edit router: http.Router<Text>) {
   router.write("POST /games", create)
   router.read("GET /games", list)
   router.read("GET /games/:id", show)
+  router.read("GET /games/:id/map", show_map)
   router.write("DELETE /games/:id", delete)
   router.write("POST /games/:id/players", take_farm)
 }
@@ -41,19 +44,25 @@ data GameSummary is Json { id: Text, name: Text, your_farm: FarmId? }
 fn list(caller: SignedIn<Text>, request: Request, wanted: Wanted) -> Page<GameSummary> {
   database.read(request, state => {
     rows = state.games.all_with_key(it => it.member, caller.id)
-    page = rows.page(wanted.from, wanted.limit, (id, _) => copy id)
-    items = page.items.map(id => {
+    ids = rows.page(wanted.from, wanted.limit, (id, _) => copy id)
+    items = ids.items.map(id => {
       viewer = access.viewer_for(state, caller, id)
       GameSummary { id, name: viewer.game.name, your_farm: viewer.farm() }
     })
 
-    Page { items, next: page.next }
+    Page { items, next: ids.next }
   })
 }
 
 fn show(caller: SignedIn<Text>, request: Request, id: Str) -> GameView {
   accounts = database.members()
   database.read(request, state => game_view(access.viewer_for(state, caller, id), accounts.value))
+}
+
+fn show_map(caller: SignedIn<Text>, request: Request, id: Str) -> Response {
+  database.read(request, state => {
+    page.html(200, map_page.draw(access.viewer_for(state, caller, id).game))
+  })
 }
 
 fn delete(caller: SignedIn<Text>, request: Request, id: Str) -> Response {

@@ -84,6 +84,19 @@ test "when four people race for three farms, each farm gets one" with scenarios 
   })
 }
 
+test "the map labels each strip with its tenant, and escapes the game's name" with scenarios {
+  with_server(() => {
+    agent = sign_up("agent")
+    made = agent.post("/games", `{"name":"<b>Dale","farms":2}`)
+    map = agent.get("/games/{made.text_at("id")}/map").body
+    expect map.contains("&lt;b&gt;Dale") and not map.contains("<b>")
+    for id in 0..30 {
+      (soil, tenant) = (made.text_at("strips.{id}.soil"), made.int_at("strips.{id}.tenant"))
+      expect map.contains(">{id} {soil} (F{tenant})<")
+    }
+  })
+}
+
 test "only the agent deletes a game" with scenarios {
   with_server(() => {
     game = Match("dale")
