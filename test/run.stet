@@ -1,31 +1,91 @@
-// Runs the built server, with real sockets and files. PROGRAM is its path, and URL its address.
+// Plays the largest game on the built server, with real sockets and files: 30 farms, which swap all
+// 450 strips at once in each of 100 seasons. PROGRAM is the server's path, and URL its address.
 import exec
 import json { Json }
 import settings
 import unix
 import web
 
+const farm_count = 30
+const season_count = 100
+const highest_rent = 1_000_000
+
 data Login is Json { name: Text, password: Text }
 data Joined is Json { token: Text }
-data Made is Json { id: Text }
+data Strip { id: Int, tenant: Int }
+data Game is Json { id: Text, invitation: Text = "", strips: List<Strip> }
+data Move { strip: Int, from: Int, to: Int }
+data Rent { payer: Int, payee: Int, amount: Int }
+data Terms is Json { moves: List<Move>, rents: List<Rent> }
+data Swap is Json { id: Text }
+data Account { rent: Int, margin: Int }
+data Report is Json { farms: List<Account> }
+data Standing { margin: Int }
+data Standings is Json { is_over: Bool, farms: List<Standing> }
 
 // Starts the server, and waits until it says that it's ready.
 fn start() -> exec.Child {
   program = settings.program("PROGRAM") else panic("PROGRAM isn't set")
-  options = exec.Start { output: :pipe, error: :inherit, overrides: exec.any_environment() }
+  options = exec.Start { output: :pipe, overrides: exec.any_environment() }
   :started(server) = exec.start(program, options) else panic("the server didn't start")
   if Exec.stream(server, :output)?.next() is none { panic("the server didn't start") }
   server
 }
 
-fn main() {
+fn sign_up(name: Str) -> web.Client {
   url = settings.url("URL") else panic("URL isn't set")
   var api = web.Client { site: web.site(url) }
+  joined = api.post_json<Joined>("/join", json.encode(Login { name, password: "a long password" }))
+  api.auth = web.bearer_from_secret(copy joined.token, url)
+  api
+}
+
+// Every farm passes all of its strips to the next, and farm 0 pays farm 1.
+fn pass_everything_on(game_id: Str, players: [web.Client]) {
+  moves = players[0].get_json<Game>("/games/{game_id}").strips.map(strip => {
+    Move { strip: strip.id, from: strip.tenant, to: (strip.tenant + 1) % farm_count }
+  })
+
+  terms = Terms { moves, rents: [Rent { payer: 0, payee: 1, amount: highest_rent }] }
+  offer = players[0].post_json<Swap>("/games/{game_id}/swaps", json.encode(terms))
+  for player in players[1..] {
+    _ = player.post_json<Swap>("/games/{game_id}/swaps/{offer.id}/consent", `{}`)
+  }
+}
+
+fn main() {
+  var server = start()
+  agent = sign_up("agent")
+  setup = json.object().put("name", "Dale").put("farms", farm_count).put("seasons", season_count)
+  game = agent.post_json<Game>("/games", setup.finish())
+  players = List.filled_by(farm_count, farm => sign_up("player{farm}"))
+  for player in players {
+    invited = json.object().put("invitation", game.invitation).finish()
+    _ = player.post_json<Game>("/games/{game.id}/players", invited)
+  }
+
+  var total_margin = 0
+  for season in 1..=season_count {
+    pass_everything_on(game.id, players)
+    report = agent.post_json<Report>("/games/{game.id}/seasons/{season}/close", `{}`)
+    if report.farms[1].rent != season * highest_rent { panic("the rent is wrong") }
+    total_margin += report.farms.sum(account => account.margin)
+  }
+
+  // All of it is really on the disk.
+  _ = exec.stop(server, :kill, 0s)
   server = start()
-  login = Login { name: "ann", password: "a long password" }
-  token = api.post_json<Joined>("/join", json.encode(login)).token
-  api.auth = web.bearer_from_secret(copy token, url)
-  _ = api.post_json<Made>("/games", `{"name":"Dale","farms":30}`)
+  expected =
+    game.strips.map(strip => Strip { ..strip, tenant: (strip.tenant + season_count) % farm_count })
+  if agent.get_json<Game>("/games/{game.id}").strips != expected { panic("a swap is lost") }
+
+  standings = agent.get_json<Standings>("/games/{game.id}/standings")
+  if not standings.is_over or standings.farms.sum(farm => farm.margin) != total_margin {
+    panic("a season is lost")
+  }
+
+  _ = agent.get("/games/{game.id}/map")
+  _ = agent.request("/games/{game.id}", web.Request { method: "DELETE" })
 
   // On Windows, :term is a kill.
   stopped = exec.stop(server, :term, 10s)
