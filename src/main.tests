@@ -216,6 +216,24 @@ test "a player in another game can't see or answer a swap" with scenarios {
   })
 }
 
+test "a swap has at most 100 rents, each of 1 to 1,000,000 crowns" with scenarios {
+  with_server(() => {
+    game = Match("dale")
+    moves = json.encode([game.spare(0, 1)])
+    for (count, amount, status) in [
+      (100, 1_000_000, 201),
+      (101, 1, 400),
+      (1, 0, 400),
+      (1, 1_000_001, 400),
+    ] {
+      rent = json.object().put("payer", 0).put("payee", 1).put("amount", amount).finish()
+      owed = List.filled(count, "{rent}").join(",")
+      body = `{"moves":` + moves + `,"rents":[` + owed + `]}`
+      expect game.players[0].post("{game.path}/swaps", body).status() == status
+    }
+  })
+}
+
 test "a swap that would strand a strip is refused, and says which" with scenarios {
   with_server(() => {
     game = Match("dale")

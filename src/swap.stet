@@ -6,7 +6,10 @@ import ./leases { Move, Stranded }
 import ./rents { Rent }
 import ./valley { FarmId, StripId }
 
-pub data Terms is Json { moves: List<Move>, rents: List<Rent> = [] }
+// This bounds what a proposal stores. Any balance among 30 farms can be struck with 29 rents.
+pub type Rents = List<Rent> where it.size <= 100
+
+pub data Terms is Json { moves: List<Move>, rents: Rents = [] }
 
 // A party is any farm that would give or get a strip, or pay or receive rent.
 pub fn Terms.parties(self) -> List<FarmId> {
