@@ -22,7 +22,7 @@ claim never uses private_rows.read_as except [
   access.writer_for,
   access.invited_to,
   state.State.lapse_swaps,
-  state.State.remove_member,
+  state.State.remove_member_from_a_game,
   state.State.rules,
 ]
 

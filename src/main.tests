@@ -115,8 +115,10 @@ test "a deleted account leaves its farm vacant, and ends the games that it ran" 
     expect game.join(sign_up("heir")).int_at("your_farm") == 1
     expect game.show().json_at("strips") == strips
 
+    expect game.agent.post("/games", `{"name":"Fell","farms":2}`).status() == 201
     expect game.agent.delete("/me").status() == 204
     wait(1m)
+    expect scenarios.stored_rows("games").is_empty()
     expect game.players[0].get(game.path).status() == 404
   })
 }

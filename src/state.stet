@@ -90,20 +90,21 @@ pub fn State.lapse_swaps(edit self, game_id: Str, which: Lapsing) {
   }
 }
 
-// Deletes the games that a removed member ran, and vacates the farms that they played. The library
-// calls it as that member.
-pub fn State.remove_member(edit self, edit tx: Tx, _member_id: Str) {
-  for id in @games.all_with_key(it => it.member, tx.user_id).keys() {
-    var game = @game(id) else panic("the index lists only games that exist")
-    match game.role_of(tx.user_id) else panic("the index lists only the member's games") {
-      :agent => @remove_game(id)
-      :player(farm) => {
-        game.players[farm] = none
-        @save_game(id, game)
-        @lapse_swaps(id, :with_party(farm))  // The farm's next player hasn't consented to them.
-      }
+// Deletes one game that a removed member ran, or vacates one farm that they played. All of their
+// games could be too much for one change. Returns false once none is left.
+pub fn State.remove_member_from_a_game(edit self, member: Str) -> Bool {
+  [id] = @games.all_with_key(it => it.member, member).limit(1).keys() else return false
+  var game = @game(id) else panic("the index lists only games that exist")
+  match game.role_of(member) else panic("the index lists only the member's games") {
+    :agent => @remove_game(id)
+    :player(farm) => {
+      game.players[farm] = none
+      @save_game(id, game)
+      @lapse_swaps(id, :with_party(farm))  // The farm's next player hasn't consented to them.
     }
   }
+
+  true
 }
 
 // Keep these two private, since they read any game's rows.
@@ -122,11 +123,13 @@ pub State is saved_state.Stored {
 
     only_by_swap = games.all_changes(before.games, (id, _, _) => {
       (some(was), some(now)) = (before.game(id), after.game(id)) else return true
-      has_no_swap = swaps.all_changes(
-        before.swaps,
-        (key, old_row, new_row) => key.0 != id or not became_agreed(old_row, new_row),
-      )
-      not has_no_swap or (now.leases == was.leases and now.rent_roll == was.rent_roll)
+      if now.leases == was.leases and now.rent_roll == was.rent_roll { return true }
+
+      has_no_swap = swaps.all_changes(before.swaps, ((game_id, _), old_row, new_row) => {
+        game_id != id or not became_agreed(old_row, new_row)
+      })
+
+      not has_no_swap
     })
 
     tx.guard_rule("strips and rents change only by an agreed swap", only_by_swap)

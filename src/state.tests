@@ -115,7 +115,8 @@ test "a farm has at most 20 open proposals, and 500 in all" {
 
 test "a removed player's open swaps lapse, and a removed agent's are deleted" {
   (member, status) = each(("bo", some(Status.open)), ("ann", some(Status.lapsed)), ("agent", none))
-  var state = with_offer(), tx = saved_state.fake_tx(member, Moment.epoch())
-  state.remove_member(edit tx, member)
+  var state = with_offer()
+  expect state.remove_member_from_a_game(member)
+  expect not state.remove_member_from_a_game(member)
   expect state.swaps.get(("g", "s")).map(stored => contents(stored).status) == status
 }
