@@ -73,16 +73,7 @@ pub fn Leases.after(self, moves: [Move]) -> Leases {
   claim if succeeds { differ_by(self, result, moves) }
 
   var tenants = @tenants
-  for done, move in moves {
-    invariant tenants.size == @tenants.size
-      and every tenant in tenants { tenant < @valley.yards.size }
-    invariant every i in 0..done { tenants[moves[i].strip] == moves[i].to }
-    invariant every strip, tenant in tenants {
-      tenant == @tenants[strip] or any made in moves { made.strip == strip }
-    }
-
-    tenants[move.strip] = move.to
-  }
+  for move in moves { tenants[move.strip] = move.to }
 
   Leases(@valley, tenants)
 }

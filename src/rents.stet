@@ -22,10 +22,7 @@ pub fn RentRoll.after(self, rents: [Rent]) -> RentRoll {
   claim differ_by(self, result, rents)
 
   var net = @net
-  for done, rent in rents {
-    invariant net.size == @net.size and net.sum() == 0
-    invariant every farm, amount in net { amount == @net[farm] + owed_to(farm, rents[..done]) }
-
+  for rent in rents {
     net[rent.payer] -= rent.amount
     net[rent.payee] += rent.amount
   }

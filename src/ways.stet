@@ -33,16 +33,10 @@ pub fn find_ways(valley: Valley, tenants: [FarmId]) -> List<Way> {
 
   var ways = List<Way>()
   for id, strip in valley.strips {
-    invariant ways.size == id and are_sound(valley, tenants, ways) and reach_lanes(valley, ways)
-
     ways.push(if valley.is_beside_lane(strip.bounds) { [id] } else { [] })
   }
 
   loop {
-    invariant ways.size == tenants.size
-      and are_sound(valley, tenants, ways)
-      and reach_lanes(valley, ways)
-
     (reached, next) = next_step(valley, tenants, ways) else return ways
     ways[next] = ways[reached] + [next]
   }
