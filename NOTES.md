@@ -14,3 +14,16 @@
 5. Whatever rent one farm pays, another receives.
 6. A season is charged once, and its report never changes afterward.
 7. Nobody outside my game can see it or change it.
+
+## Other rules
+- Everyone in a game sees all of it, including other farms' proposals. Only the agent sees the invitation.
+- The agent can't play a farm, propose or consent. An account plays at most one farm in a game.
+- A game needn't be full. A vacant farm is worked and reported as usual, and a swap that names it waits for its player.
+- An agreed swap counts for the whole of the season that's under way.
+- An open swap lapses when the season ends, when another swap moves one of its strips, or when a party deletes their account.
+- If another swap has taken away a way in that an open one needs, consent to it is refused, but it stays open.
+- A yard isn't a way in, and can't be swapped. Driving within a field is free.
+- A margin may be negative. Nobody goes bankrupt.
+- Farms with equal gains are listed in the order of their numbers.
+- A player who deletes their account leaves their farm vacant, with its strips and rents, for anyone with the invitation. An agent's games are deleted with their account.
+- An agent keeps at most 100 games, with names of up to 100 characters. A farm has at most 20 open proposals, and 500 in a game. A swap has at most 100 rents, each of 1 to 1,000,000 crowns.
