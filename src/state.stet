@@ -1,9 +1,12 @@
 // The stored data, and the rules that it follows. Rows are kept in memory, and each change is
 // synced to a log on disk before its response is sent.
+part rules
+
 import server/private_rows { Private }
 import server/saved_state { Tx }
 import server/store
 import ./game { Game }
+import ./rents
 import ./season { Report }
 import ./swap { Status, Swap, Terms }
 import ./valley { FarmId }
@@ -71,23 +74,92 @@ pub fn State.save_swap(edit self, game_id: Str, id: Str, take swap: Swap) {
   @swaps.put((game_id, id), Private(game_id, swap))
 }
 
+// Saves a farm's consent to a swap, and all that follows if it was the last one needed. The rules
+// are proved from these claims, which spares their proofs the game's logic.
+pub fn State.add_consent(
+  edit self,
+  key: (Text, Text),
+  swap: Swap,
+  farm: FarmId,
+  game: Game,
+) -> Swap {
+  claim identical(@reports, old @reports)
+  claim if succeeds {
+    identical(@swaps.row(key), some(Private(key.0, result)))
+      and swap.status is :open
+      and identical(result.terms, swap.terms)
+      and every other in result.consents { other == farm or swap.consents.has(other) }
+  }
+
+  claim every other: (Text, Text) {
+    other == key or is_kept_or_lapsed(old self, self, key.0, other)
+  }
+
+  claim if succeeds and result.status is :agreed {
+    @games.differs_only_at(old @games, key.0)
+      and @games.row(key.0) is some(stored)
+      and swap.terms.were_carried_out(game, contents(stored))
+  } else {
+    identical(@games, old @games)
+  }
+
+  claim if (old @swaps).row(key) is some(stored) and contents(stored).status is :open {
+    every_change_has_a_swap(old self, self)
+  }
+
+  (game_id, id) = key
+  var answered = swap, swapped = game
+  answered.consent(farm, edit swapped)
+  @save_swap(game_id, id, answered)
+  if answered.status is :agreed {
+    @save_game(game_id, swapped)
+    @lapse_swaps(game_id, :moving_a_strip_of(answered.terms))
+  }
+
+  answered
+}
+
 // Which of a game's open swaps can no longer stand.
 pub type Lapsing = all | moving_a_strip_of(Terms) | with_party(FarmId)
 
-pub fn State.lapse_swaps(edit self, game_id: Str, which: Lapsing) {
-  for (key, stored) in @swaps.all_with_key(it => it.status, (game_id, Status.open.name)).to_list() {
-    var swap = contents(stored)
-    lapses = match which {
-      :all => true
-      :moving_a_strip_of(terms) => swap.terms.shares_strip_with(terms)
-      :with_party(farm) => swap.terms.parties().has(farm)
-    }
+fn Lapsing.covers(self, swap: Swap) -> Bool {
+  match self {
+    :all => true
+    :moving_a_strip_of(terms) => swap.terms.shares_strip_with(terms)
+    :with_party(farm) => swap.terms.parties().has(farm)
+  }
+}
 
-    if lapses {
+pub fn State.lapse_swaps(edit self, game_id: Str, which: Lapsing) {
+  claim identical(@games, old @games) and identical(@reports, old @reports)
+  claim every key: (Text, Text) { is_kept_or_lapsed(old self, self, game_id, key) }
+
+  for (key, stored) in @swaps.all_with_key(it => it.status, (game_id, Status.open.name)).to_list() {
+    invariant every other: (Text, Text) { is_kept_or_lapsed(old self, self, game_id, other) }
+
+    prove key.0 == game_id and identical((old @swaps).row(key), some(stored))
+    var swap = contents(stored)
+    if which.covers(swap) {
       swap.lapse()
       @save_swap(game_id, key.1, swap)
+      prove has_lapsed(some(stored), @swaps.row(key))
     }
   }
+}
+
+// Only that game's swaps may have lapsed.
+spec fn is_kept_or_lapsed(before: State, after: State, game_id: Str, key: (Text, Text)) -> Bool {
+  identical(before.swaps.row(key), after.swaps.row(key))
+    or (key.0 == game_id and has_lapsed(before.swaps.row(key), after.swaps.row(key)))
+}
+
+spec fn has_lapsed(old_row: Private<Swap>?, new_row: Private<Swap>?) -> Bool {
+  (some(old_stored), some(new_stored)) = (old_row, new_row) else return false
+  (was, now) = (contents(old_stored), contents(new_stored))
+  was.status is :open
+    and now.status is :lapsed
+    and identical(now.terms, was.terms)
+    and identical(now.consents, was.consents)
 }
 
 // Deletes one game that a removed member ran, or vacates one farm that they played. All of their
@@ -118,52 +190,29 @@ pub State is saved_state.Stored {
   keeps_members = true
 
   // This runs after every change, whichever route made it. If a rule is broken, nothing is saved.
+  // Each `proved require` also shows that no route or job could break that rule.
   fn rules(before: State, after: State, edit tx: Tx) {
-    State { games, swaps, reports } = after  // A new table won't compile until it's listed here.
+    State { games, swaps, reports: _ } = after  // A new table won't compile until it's listed here.
 
-    only_by_swap = games.all_changes(before.games, (id, _, _) => {
-      (some(was), some(now)) = (before.game(id), after.game(id)) else return true
-      if now.leases == was.leases and now.rent_roll == was.rent_roll { return true }
+    tx.guard_rule("strips and rents change only by an agreed swap", only_by_swap(before, after))
+    if not tx.skips_proof {
+      proved require every_change_has_a_swap(before, after)
+    }
 
-      has_no_swap = swaps.all_changes(before.swaps, ((game_id, _), old_row, new_row) => {
-        game_id != id or not became_agreed(old_row, new_row)
-      })
+    kept_in_full = tx.keeps_rule("an agreed swap is carried out exactly", in_full(before, after))
+    proved require kept_in_full
 
-      not has_no_swap
-    })
+    kept_own_consent =
+      tx.keeps_rule("only a farm's player consents for it", own_consent(before, after, tx.user_id))
+    proved require kept_own_consent
 
-    tx.guard_rule("strips and rents change only by an agreed swap", only_by_swap)
+    kept_swaps_bind =
+      tx.keeps_rule("a swap's terms and its outcome are final", swaps_bind(before, after))
+    proved require kept_swaps_bind
 
-    in_full = swaps.all_changes(before.swaps, ((id, _), old_row, new_row) => {
-      stored = new_row else return true
-      if not became_agreed(old_row, new_row) { return true }
-      (before.game(id), after.game(id)) is (some(was), some(now))
-        and shows_exactly(contents(stored).terms, was, now)
-    })
-
-    tx.guard_rule("an agreed swap is carried out exactly", in_full)
-
-    own_consent = swaps.all_changes(before.swaps, ((id, _), old_row, new_row) => {
-      stored = new_row else return true
-      game = before.game(id) else return false
-      contents(stored).consents.all(farm => {
-        game.players[farm] == tx.user_id
-          or (old_row is some(was) and contents(was).consents.has(farm))
-      })
-    })
-
-    tx.guard_rule("only a farm's player consents for it", own_consent)
-
-    is_binding = swaps.all_changes(before.swaps, ((id, _), old_row, new_row) => {
-      was = contents(old_row else return true)
-      now = contents(new_row else return not games.has(id))
-      was.status is :open and now.terms == was.terms
-    })
-
-    tx.guard_rule("a swap's terms and its outcome are final", is_binding)
-
-    reports_stand = reports.all_old_rows(before.reports, stored => not games.has(stored.owner))
-    tx.guard_rule("a season's report never changes", reports_stand)
+    kept_reports_stand =
+      tx.keeps_rule("a season's report never changes", reports_stand(before, after))
+    proved require kept_reports_stand
 
     // These limits are for each farm, so that one player can't use up another's share.
     few_open = swaps.all_new_values(
@@ -194,27 +243,4 @@ pub State is saved_state.Stored {
       message: "You run too many games. Delete one first.",
     )
   }
-}
-
-fn became_agreed(was: Private<Swap>?, now: Private<Swap>?) -> Bool {
-  (now is some(new_row) and contents(new_row).status is :agreed)
-    and not (was is some(old_row) and contents(old_row).status is :agreed)
-}
-
-// This calls none of the code that carries a swap out, so that it can't share a mistake with it.
-fn shows_exactly(terms: Terms, before: Game, after: Game) -> Bool {
-  var tenants = copy before.leases.tenants, net = copy before.rent_roll.net
-  for move in terms.moves {
-    if tenants[move.strip] != move.from { return false }
-    tenants[move.strip] = move.to
-  }
-
-  for rent in terms.rents {
-    net[rent.payer] -= rent.amount
-    net[rent.payee] += rent.amount
-  }
-
-  after.leases.valley == before.leases.valley
-    and after.leases.tenants == tenants
-    and after.rent_roll.net == net
 }

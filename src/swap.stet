@@ -75,7 +75,9 @@ fn check_farms(game: Game, giver: FarmId, taker: FarmId) {
 }
 
 pub spec fn Terms.were_carried_out(self, before: Game, after: Game) -> Bool {
-  leases.differ_by(before.leases, after.leases, @moves)
+  opaque
+  leases.are_distinct(@moves)
+    and leases.differ_by(before.leases, after.leases, @moves)
     and rents.differ_by(before.rent_roll, after.rent_roll, @rents)
 }
 

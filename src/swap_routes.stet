@@ -60,12 +60,9 @@ fn consent(caller: SignedIn<Text>, request: Request, id: Str, swap_id: Str) -> R
   database.write(request, caller, (state, tx) => {
     viewer = access.writer_for(state, tx, id)
     farm = viewer.own_farm()
-    var swap = viewer.swap(state, swap_id), game = viewer.game
-    swap.consent(farm, edit game) catch refusal { fail explain(refusal) }
-    state.save_swap(id, swap_id, swap)
-    if swap.status is :agreed {
-      state.save_game(id, game)
-      state.lapse_swaps(id, :moving_a_strip_of(swap.terms))
+    offer = viewer.swap(state, swap_id)
+    swap = state.add_consent((id, swap_id), offer, farm, viewer.game) catch refusal {
+      fail explain(refusal)
     }
 
     http.json_of(200, swap_view(swap_id, swap))

@@ -1,0 +1,118 @@
+// What each rule in `State.rules` asks of a change. None of this calls the code that makes the
+// changes, so that it can't share a mistake with it.
+part of state
+
+// ## Swaps
+
+fn only_by_swap(before: State, after: State) -> Bool {
+  after.games.all_changes(before.games, (id, _, _) => {
+    (some(was), some(now)) = (before.game(id), after.game(id)) else return true
+    if now.leases == was.leases and now.rent_roll == was.rent_roll { return true }
+
+    has_no_swap = after.swaps.all_changes(before.swaps, ((game_id, _), old_row, new_row) => {
+      game_id != id or not became_agreed(old_row, new_row)
+    })
+
+    not has_no_swap
+  })
+}
+
+// The same rule for the prover, which can't tell when `all_changes` is false.
+spec fn every_change_has_a_swap(before: State, after: State) -> Bool {
+  every id: Text {
+    if before.games.row(id) is some(old_row) and after.games.row(id) is some(new_row) {
+      (contents(new_row).leases == contents(old_row).leases
+          and contents(new_row).rent_roll == contents(old_row).rent_roll)
+        or agrees_a_swap(before, after, id)
+    }
+  }
+}
+
+spec fn agrees_a_swap(before: State, after: State, id: Text) -> Bool {
+  opaque
+
+  claim every key: (Text, Text) {
+    if key.0 == id and became_agreed(before.swaps.row(key), after.swaps.row(key)) { result }
+  }
+
+  any key: (Text, Text) {
+    key.0 == id and became_agreed(before.swaps.row(key), after.swaps.row(key))
+  }
+}
+
+fn in_full(before: State, after: State) -> Bool {
+  after.swaps.all_changes(before.swaps, ((id, _), old_row, new_row) => {
+    stored = new_row else return true
+    if not became_agreed(old_row, new_row) { return true }
+    (before.game(id), after.game(id)) is (some(was), some(now))
+      and shows_exactly(contents(stored).terms, was, now)
+  })
+}
+
+fn own_consent(before: State, after: State, user_id: Str) -> Bool {
+  after.swaps.all_changes(before.swaps, ((id, _), old_row, new_row) => {
+    stored = new_row else return true
+    game = before.game(id) else return false
+    contents(stored).consents.all(farm => {
+      (old_row is some(was) and contents(was).consents.has(farm))
+        or (farm < game.players.size and game.players[farm] == user_id)
+    })
+  })
+}
+
+fn swaps_bind(before: State, after: State) -> Bool {
+  after.swaps.all_changes(before.swaps, ((id, _), old_row, new_row) => {
+    was = contents(old_row else return true)
+    now = contents(new_row else return not after.games.has(id))
+    was.status is :open and now.terms == was.terms
+  })
+}
+
+fn became_agreed(was: Private<Swap>?, now: Private<Swap>?) -> Bool {
+  (now is some(new_row) and contents(new_row).status is :agreed)
+    and not (was is some(old_row) and contents(old_row).status is :agreed)
+}
+
+fn shows_exactly(terms: Terms, before: Game, after: Game) -> Bool {
+  claim if terms.were_carried_out(before, after) { result }
+
+  var tenants = copy before.leases.tenants, net = copy before.rent_roll.net
+  for done, move in terms.moves {
+    invariant tenants.size == before.leases.tenants.size
+    invariant if terms.were_carried_out(before, after) {
+      every strip, tenant in tenants {
+        tenant
+          == if any i in 0..done { terms.moves[i].strip == strip } {
+            after.leases.tenants[strip]
+          } else {
+            before.leases.tenants[strip]
+          }
+      }
+    }
+
+    if tenants[move.strip] != move.from { return false }
+    tenants[move.strip] = move.to
+  }
+
+  for done, rent in terms.rents {
+    invariant net.size == before.rent_roll.net.size
+    invariant every farm, amount in net {
+      amount == before.rent_roll.net[farm] + rents.owed_to(farm, terms.rents[..done])
+    }
+
+    net[rent.payer] -= rent.amount
+    net[rent.payee] += rent.amount
+  }
+
+  after.leases.valley == before.leases.valley
+    and after.leases.tenants == tenants
+    and after.rent_roll.net == net
+}
+
+// ## Seasons
+
+fn reports_stand(before: State, after: State) -> Bool {
+  after.reports.all_changes(before.reports, ((id, _), old_row, _) => {
+    old_row is none or not after.games.has(id)
+  })
+}
