@@ -16,8 +16,8 @@ pub fn add_routes(edit router: http.Router<Text>) {
   })
 
   database.background(edit router, operator => {
-    members.clean_up_removed(operator, database, (state, _, member) => {
-      state.remove_member_from_a_game(member)
+    members.clean_up_removed(operator, database, (state, tx, _) => {
+      state.remove_member_from_a_game(tx.user_id)
     })
   })
 }

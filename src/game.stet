@@ -40,6 +40,17 @@ pub fn Game.new(setup: Setup, agent: Str, invitation: Str) -> Game {
 
 pub fn Game.is_over(self) -> Bool { @season > @season_count }
 
+// All but the leases and the rents are the same.
+pub spec fn Game.differs_only_in_holdings(self, other: Game) -> Bool {
+  other.name == @name
+    and other.agent == @agent
+    and other.invitation == @invitation
+    and other.players == @players
+    and other.dealt == @dealt
+    and other.season_count == @season_count
+    and other.season == @season
+}
+
 pub type Role = agent | player(FarmId)
 
 pub fn Game.role_of(self, member: Str) -> Role? {
@@ -53,10 +64,33 @@ pub fn Game.role_of(self, member: Str) -> Role? {
   :player(try @players.find_where(player => player == member))
 }
 
+// Whether nobody plays two farms, and the agent plays none.
+pub fn Game.has_one_farm_each(self) -> Bool {
+  every farm, player in @players {
+    player is none or (player != @agent and every other in 0..farm { @players[other] != player })
+  }
+}
+
 pub type SeatRefusal = already_in_game | no_vacant_farm
 
 // Gives a newcomer the first vacant farm. Nobody gets two, or they could consent for both.
 pub fn Game.seat(edit self, member: Str) {
+  claim succeeds
+    == (member != @agent
+      and not (old @players).any(player => player == member)
+      and (old @players).any(player => player is none))
+  claim identical(self, Game { ..old self, players: @players })
+  claim if succeeds {
+    (old @players).find_where(player => player is none) is some(vacant)
+      and every farm, player in @players {
+        if farm == vacant { player == member } else { player == (old @players)[farm] }
+      }
+  } else {
+    @players == old @players
+  }
+
+  claim if (old self).has_one_farm_each() { @has_one_farm_each() }
+
   if @role_of(member) is not none { fail SeatRefusal.already_in_game }
   farm = @players.find_where(player => player is none) else fail SeatRefusal.no_vacant_farm
   @players[farm] = member

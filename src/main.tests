@@ -206,6 +206,18 @@ test "terms can be weighed before and after they're proposed, which changes noth
   })
 }
 
+test "a farm's next player isn't held to the last one's consent" with scenarios {
+  with_server(() => {
+    game = Match("dale")
+    (before, offer) = (game.tenants(), game.offer(0, Terms { moves: [game.spare(0, 1)] }))
+    expect game.players[0].delete("/me").status() == 204
+    wait(1m)
+    expect game.join(sign_up("heir")).int_at("your_farm") == 0
+    expect game.consent(1, offer).text_at("message") == "This swap is already lapsed."
+    expect game.tenants() == before
+  })
+}
+
 test "a player in another game can't see or answer a swap" with scenarios {
   with_server(() => {
     (game, other) = (Match("dale"), Match("fell"))

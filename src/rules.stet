@@ -2,6 +2,68 @@
 // changes, so that it can't share a mistake with it.
 part of state
 
+// ## People
+
+fn agent_stays(before: State, after: State, user_id: Str) -> Bool {
+  after.games.all_changes(before.games, (_, old_row, new_row) => match (old_row, new_row) {
+    (some(was), some(now)) => contents(now).agent == contents(was).agent
+    (some(stored), none) | (none, some(stored)) => contents(stored).agent == user_id
+    (none, none) => true
+  })
+}
+
+fn own_farm(before: State, after: State, user_id: Str) -> Bool {
+  after.games.all_changes(before.games, (_, old_row, new_row) => {
+    now = contents(new_row else return true)
+    was = contents(old_row else return now.players.all(player => player is none))
+    now.players == was.players or only_comes_or_goes(user_id, was, now)
+  })
+}
+
+fn only_comes_or_goes(user_id: Str, before: Game, after: Game) -> Bool {
+  (was, now) = (before.players, after.players)
+  now.size == was.size and every farm in 0..now.size {
+    now[farm] == was[farm]
+      or (was[farm] is none and now[farm] == user_id)
+      or (was[farm] == user_id and now[farm] is none)
+  }
+}
+
+fn one_farm_each(before: State, after: State) -> Bool {
+  after.games.all_changes(before.games, (_, old_row, new_row) => {
+    now = contents(new_row else return true)
+    now.has_one_farm_each() or (old_row is some(was) and not contents(was).has_one_farm_each())
+  })
+}
+
+// Otherwise the farm's next player would be held to a consent that they never gave.
+fn no_swap_inherited(before: State, after: State) -> Bool {
+  after.games.all_changes(before.games, (id, old_row, new_row) => {
+    (some(old_stored), some(new_stored)) = (old_row, new_row) else return true
+    (was, now) = (contents(old_stored), contents(new_stored))
+    now.players == was.players or leavers_have_no_open_swap(after, id, was, now)
+  })
+}
+
+fn leavers_have_no_open_swap(state: State, game_id: Str, was: Game, now: Game) -> Bool {
+  every farm, player in was.players {
+    player is none
+      or (farm < now.players.size and now.players[farm] == player)
+      or not has_open_swap(state, game_id, farm)
+  }
+}
+
+fn has_open_swap(state: State, game_id: Str, farm: FarmId) -> Bool {
+  claim if every key: (Text, Text) {
+    key.0 != game_id or not is_due_to_lapse(state.swaps.row(key), :with_party(farm))
+  } {
+    not result
+  }
+
+  rows = state.swaps.all_with_key(it => it.status, (game_id, Status.open.name)).to_list()
+  rows.any(((_, stored)) => contents(stored).terms.parties().has(farm))
+}
+
 // ## Swaps
 
 fn only_by_swap(before: State, after: State) -> Bool {

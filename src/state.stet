@@ -99,6 +99,7 @@ pub fn State.add_consent(
     @games.differs_only_at(old @games, key.0)
       and @games.row(key.0) is some(stored)
       and swap.terms.were_carried_out(game, contents(stored))
+      and game.differs_only_in_holdings(contents(stored))
   } else {
     identical(@games, old @games)
   }
@@ -133,8 +134,13 @@ fn Lapsing.covers(self, swap: Swap) -> Bool {
 pub fn State.lapse_swaps(edit self, game_id: Str, which: Lapsing) {
   claim identical(@games, old @games) and identical(@reports, old @reports)
   claim every key: (Text, Text) { is_kept_or_lapsed(old self, self, game_id, key) }
+  claim every key: (Text, Text) {
+    key.0 != game_id or not is_due_to_lapse(@swaps.row(key), which)
+  }
 
-  for (key, stored) in @swaps.all_with_key(it => it.status, (game_id, Status.open.name)).to_list() {
+  rows = @swaps.all_with_key(it => it.status, (game_id, Status.open.name)).to_list()
+  for done, (key, stored) in rows {
+    invariant every i in 0..done { not is_due_to_lapse(@swaps.row(rows[i].0), which) }
     invariant every other: (Text, Text) { is_kept_or_lapsed(old self, self, game_id, other) }
 
     prove key.0 == game_id and identical((old @swaps).row(key), some(stored))
@@ -145,6 +151,10 @@ pub fn State.lapse_swaps(edit self, game_id: Str, which: Lapsing) {
       prove has_lapsed(some(stored), @swaps.row(key))
     }
   }
+}
+
+spec fn is_due_to_lapse(row: Private<Swap>?, which: Lapsing) -> Bool {
+  row is some(stored) and contents(stored).status is :open and which.covers(contents(stored))
 }
 
 // Only that game's swaps may have lapsed.
@@ -213,6 +223,28 @@ pub State is saved_state.Stored {
     kept_reports_stand =
       tx.keeps_rule("a season's report never changes", reports_stand(before, after))
     proved require kept_reports_stand
+
+    kept_agent = tx.keeps_rule(
+      "a game is its maker's to run and to delete",
+      agent_stays(before, after, tx.user_id),
+    )
+    proved require kept_agent
+
+    kept_own_farm = tx.keeps_rule(
+      "a player takes only a vacant farm, and gives up only their own",
+      own_farm(before, after, tx.user_id),
+    )
+    proved require kept_own_farm
+
+    kept_one_farm_each = tx.keeps_rule(
+      "nobody plays two farms, and the agent plays none",
+      one_farm_each(before, after),
+    )
+    proved require kept_one_farm_each
+
+    kept_no_swap_inherited =
+      tx.keeps_rule("a player who leaves has no swap left open", no_swap_inherited(before, after))
+    proved require kept_no_swap_inherited
 
     // These limits are for each farm, so that one player can't use up another's share.
     few_open = swaps.all_new_values(

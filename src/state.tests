@@ -12,8 +12,10 @@ fn broken_rule<E>(before: State, user_id: Str, make_edit: fn(edit State) fails E
   tx.broken_rule.map(failure => "{failure.text()}")
 }
 
+fn new_game() -> Game { Game { ..small_game(), players: [none, none, none] } }
+
 fn add_games(edit state: State, count: Int) {
-  for i in 0..count { state.games.put("{i}", Private("{i}", small_game())) }
+  for i in 0..count { state.add_game("{i}", new_game()) }
 }
 
 test "an agent runs at most 100 games" {
@@ -119,4 +121,50 @@ test "a removed player's open swaps lapse, and a removed agent's are deleted" {
   expect state.remove_member_from_a_game(member)
   expect not state.remove_member_from_a_game(member)
   expect state.swaps.get(("g", "s")).map(stored => contents(stored).status) == status
+}
+
+// ## People
+
+test "a game is its maker's to run and to delete" {
+  rule = "a game is its maker's to run and to delete"
+  usurped = Game { ..small_game(), agent: "di" }
+  expect broken_rule(State {}, "di", state => state.add_game("g", new_game())) == rule
+  expect broken_rule(with_offer(), "agent", state => state.save_game("g", usurped)) == rule
+  expect broken_rule(with_offer(), each("ann", "di", ""), state => state.remove_game("g")) == rule
+}
+
+// The rule that `user_id` would break by seating these players, while Bo's farm is vacant.
+fn after_seating(user_id: Str, players: List<Text?>) -> Text? {
+  var before = State {}
+  before.add_game("g", Game { ..small_game(), players: ["ann", none, "cy"] })
+  broken_rule(before, user_id, state => state.save_game("g", Game { ..small_game(), players }))
+}
+
+test "a player takes only a vacant farm, and gives up only their own" {
+  rule = "a player takes only a vacant farm, and gives up only their own"
+  expect after_seating("di", ["ann", "di", "cy"]) is none
+  expect after_seating("cy", ["ann", none, none]) is none
+
+  user_id = each("ann", "agent", "di", "")
+  expect after_seating(user_id, ["ann", none, "di"]) == rule
+  expect after_seating(user_id, ["ann", none, none]) == rule
+  expect after_seating(user_id, ["ann", "bo", "cy"]) == rule
+  expect after_seating("cy", ["ann", none, "di"]) == rule
+  expect broken_rule(State {}, "agent", state => state.add_game("g", small_game())) == rule
+}
+
+test "nobody plays two farms, and the agent plays none" {
+  user_id = each("ann", "cy", "agent")
+  expect after_seating(user_id, ["ann", user_id, "cy"])
+    == "nobody plays two farms, and the agent plays none"
+}
+
+test "a player who leaves has no swap left open" {
+  (user_id, farm, is_party) = each(("ann", 0, true), ("bo", 1, false), ("cy", 2, true))
+  var game = small_game()
+  game.players[farm] = none
+  broken = broken_rule(with_offer(), user_id, state => state.save_game("g", game))
+  expect broken == if is_party { "a player who leaves has no swap left open" } else { none }
+  expect broken_rule(with_offer(), user_id, state => _ = state.remove_member_from_a_game(user_id))
+    is none
 }

@@ -53,7 +53,9 @@ pub type Refusal =
 
 // The game as it would be if these terms were carried out. Fails with a `Refusal` if they can't be.
 pub fn Terms.applied_to(self, game: Game) -> Game {
-  claim if succeeds { @were_carried_out(game, result) }
+  claim if succeeds {
+    @were_carried_out(game, result) and game.differs_only_in_holdings(result)
+  }
 
   if game.is_over() { fail Refusal.game_over }
   if @moves.is_empty() { fail Refusal.no_moves }
@@ -117,7 +119,9 @@ pub fn Swap.consent(edit self, farm: FarmId, edit game: Game) {
 
   // The swap happens in full and only once, or the game is left as it was.
   claim if succeeds and @status is :agreed {
-    old @status is :open and @terms.were_carried_out(old game, game)
+    old @status is :open
+      and @terms.were_carried_out(old game, game)
+      and (old game).differs_only_in_holdings(game)
   } else {
     identical(game, old game)
   }
