@@ -24,6 +24,10 @@ pub data Game {
 pub data Setup { name: Name, farms: FarmCount, seasons: SeasonCount, seed: Int }
 
 pub fn Game.new(setup: Setup, agent: Str, invitation: Str) -> Game {
+  claim result.agent == agent and result.players.all(player => player is none)
+  claim result.season == 1 and result.season_count == setup.seasons
+  claim result.dealt == result.leases and result.rent_roll.net.all(net => net == 0)
+
   Deal { valley, tenants } = deal(setup.farms, setup.seed)
   leases = Leases(valley, tenants) catch Stranded(_) { panic("a deal leaves no strip stranded") }
   Game {

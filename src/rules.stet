@@ -173,6 +173,38 @@ fn shows_exactly(terms: Terms, before: Game, after: Game) -> Bool {
 
 // ## Seasons
 
+// Gains are measured against the starting leases.
+fn start_stands(before: State, after: State) -> Bool {
+  after.games.all_changes(before.games, (_, old_row, new_row) => {
+    now = contents(new_row else return true)
+    was = contents(old_row else return is_at_start(now))
+    now.dealt == was.dealt and now.season_count == was.season_count
+  })
+}
+
+fn is_at_start(game: Game) -> Bool {
+  game.season == 1 and game.leases == game.dealt and game.rent_roll.net.all(net => net == 0)
+}
+
+fn seasons_in_order(before: State, after: State) -> Bool {
+  after.games.all_changes(before.games, (id, old_row, new_row) => {
+    (some(old_stored), some(new_stored)) = (old_row, new_row) else return true
+    (was, now) = (contents(old_stored), contents(new_stored))
+    now.season == was.season
+      or (was.season <= was.season_count
+        and now.season == was.season + 1
+        and after.reports.has((id, was.season)))
+  })
+}
+
+fn reports_in_season(before: State, after: State) -> Bool {
+  after.reports.all_changes(before.reports, ((id, number), old_row, new_row) => {
+    (none, some(stored)) = (old_row, new_row) else return true
+    (some(was), some(now)) = (before.game(id), after.game(id)) else return false
+    contents(stored).season == number and was.season == number and now.season > number
+  })
+}
+
 fn reports_stand(before: State, after: State) -> Bool {
   after.reports.all_changes(before.reports, ((id, _), old_row, _) => {
     old_row is none or not after.games.has(id)

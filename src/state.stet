@@ -220,6 +220,22 @@ pub State is saved_state.Stored {
       tx.keeps_rule("a swap's terms and its outcome are final", swaps_bind(before, after))
     proved require kept_swaps_bind
 
+    kept_start = tx.keeps_rule(
+      "a game starts afresh, and keeps its deal and its length",
+      start_stands(before, after),
+    )
+    proved require kept_start
+
+    kept_seasons_in_order = tx.keeps_rule(
+      "seasons end one at a time, each with a report",
+      seasons_in_order(before, after),
+    )
+    proved require kept_seasons_in_order
+
+    kept_reports_in_season =
+      tx.keeps_rule("a report is made only as its season ends", reports_in_season(before, after))
+    proved require kept_reports_in_season
+
     kept_reports_stand =
       tx.keeps_rule("a season's report never changes", reports_stand(before, after))
     proved require kept_reports_stand

@@ -168,3 +168,63 @@ test "a player who leaves has no swap left open" {
   expect broken_rule(with_offer(), user_id, state => _ = state.remove_member_from_a_game(user_id))
     is none
 }
+
+// ## Seasons
+
+test "a game starts afresh, and keeps its deal and its length" {
+  rule = "a game starts afresh, and keeps its deal and its length"
+  other_leases = small_game().leases.after([give(3, 0, 2)])
+  other_rents = small_game().rent_roll.after([Rent { payer: 0, payee: 2, amount: 1 }])
+  for game in [
+    Game { ..new_game(), season: 2 },
+    Game { ..new_game(), leases: other_leases },
+    Game { ..new_game(), rent_roll: other_rents },
+  ] {
+    expect broken_rule(State {}, "agent", state => state.add_game("g", game)) == rule
+  }
+
+  for game in [
+    Game { ..small_game(), dealt: other_leases },
+    Game { ..small_game(), season_count: 3 },
+  ] {
+    expect broken_rule(with_offer(), "agent", state => state.save_game("g", game)) == rule
+  }
+}
+
+// The rule that the agent would break by moving a game of two seasons from one to another, and
+// adding reports under these numbers.
+fn after_moving_on(from: Int, to: Int, reported: [Int]) -> Text? {
+  var before = State {}
+  before.add_game("g", Game { ..small_game(), season: from })
+  broken_rule(before, "agent", state => {
+    state.save_game("g", Game { ..small_game(), season: to })
+    for number in reported {
+      state.add_report("g", Report { ..contents(first_report(:fair)), season: number })
+    }
+  })
+}
+
+test "seasons end one at a time, each with a report" {
+  rule = "seasons end one at a time, each with a report"
+  expect after_moving_on(1, 2, [1]) is none
+  expect after_moving_on(2, 3, [2]) is none
+  expect after_moving_on(1, 2, []) == rule
+  expect after_moving_on(1, 3, [1]) == rule
+  expect after_moving_on(2, 1, []) == rule
+  expect after_moving_on(3, 4, [3]) == rule
+}
+
+test "a report is made only as its season ends" {
+  rule = "a report is made only as its season ends"
+  expect after_moving_on(1, 1, [1]) == rule
+  expect after_moving_on(1, 2, [1, 2]) == rule
+  expect after_moving_on(2, 3, [1, 2]) == rule
+  expect broken_rule(State {}, "agent", state => state.reports.put(("g", 1), first_report(:dry)))
+    == rule
+
+  mislabeled = Private("g", Report { ..contents(first_report(:dry)), season: 2 })
+  expect broken_rule(with_offer(), "agent", state => {
+    state.save_game("g", Game { ..small_game(), season: 2 })
+    state.reports.put(("g", 1), mislabeled)
+  }) == rule
+}
