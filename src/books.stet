@@ -4,7 +4,7 @@ import json { Json }
 import ./fields { Field }
 import ./leases { Leases }
 import ./rents { RentRoll }
-import ./valley { FarmId, Soil, Valley }
+import ./valley { FarmId, Soil, StripId, Valley }
 
 pub type Weather = dry | fair | wet
 pub Weather is Json
@@ -63,6 +63,7 @@ pub data FarmAccount {
 
 fn farm_account(farm: FarmId, take worked: List<FieldAccount>, rent: Int) -> FarmAccount {
   claim result.farm == farm and result.rent == rent and adds_up(result)
+  claim result.fields == worked and totals_its_fields(result)
 
   sales = worked.sum(field => field.sales)
   growing_cost = worked.sum(field => field.growing_cost)
@@ -87,18 +88,71 @@ pub spec fn adds_up(account: FarmAccount) -> Bool {
     == account.growing_cost + account.travel_cost + account.turning_cost + account.margin
 }
 
+pub spec fn totals_its_fields(account: FarmAccount) -> Bool {
+  account.harvest_kg == account.fields.sum(field => field.harvest_kg)
+    and account.sales == account.fields.sum(field => field.sales)
+    and account.growing_cost == account.fields.sum(field => field.growing_cost)
+    and account.travel_cost == account.fields.sum(field => field.travel_cost)
+    and account.turning_cost == account.fields.sum(field => field.turning_cost)
+}
+
+// Each strip is in one field of its tenant's account, once, and in no other account.
+pub spec fn charge_each_strip_once(accounts: [FarmAccount], leases: Leases) -> Bool {
+  accounts.size == leases.valley.yards.size and every farm, account in accounts {
+    account.farm == farm and every strip: StripId {
+      times_listed(account.fields, strip) == Int(leases.tenants.get(strip) == farm)
+    }
+  }
+}
+
+spec fn times_listed(worked: [FieldAccount], strip: StripId) -> Int {
+  worked.sum(account => account.field.strips.count_of(strip))
+}
+
 // Every farm's account, in the order of their ids.
 pub fn farm_accounts(leases: Leases, rent_roll: RentRoll, weather: Weather) -> List<FarmAccount> {
   require rent_roll.net.size == leases.valley.farm_count()
   claim result.map(account => account.rent) == rent_roll.net
   claim result.sum(account => account.rent) == 0
-  claim every farm, account in result { account.farm == farm and adds_up(account) }
+  claim every farm, account in result {
+    account.farm == farm and adds_up(account) and totals_its_fields(account)
+  }
+
+  claim charge_each_strip_once(result, leases)
 
   worked = fields.survey(leases).map(field => field_account(leases.valley, field, weather))
+  prove every strip: StripId {
+    times_listed(worked, strip) == Int(strip < leases.tenants.size)
+  }
+
+  prove every account in worked { fields.is_held(leases, account.field) }
   var accounts = List<FarmAccount>()
   for farm, rent in rent_roll.net {
+    invariant every earlier, account in accounts {
+      every strip: StripId {
+        times_listed(account.fields, strip) == Int(leases.tenants.get(strip) == earlier)
+      }
+    }
+
+    prove every strip: StripId {
+      times_listed(worked.filter(account => account.field.tenant == farm), strip)
+        == Int(leases.tenants.get(strip) == farm)
+    } by {
+      only_tenant_lists(leases, worked, farm, strip)
+    }
+
     accounts.push(farm_account(farm, worked.filter(account => account.field.tenant == farm), rent))
   }
 
   accounts
+}
+
+proof fn only_tenant_lists(leases: Leases, worked: [FieldAccount], farm: Int, strip: StripId) {
+  require every account in worked { fields.is_held(leases, account.field) }
+  claim times_listed(worked.filter(account => account.field.tenant == farm), strip)
+    == if leases.tenants.get(strip) == farm { times_listed(worked, strip) } else { 0 }
+
+  if worked.size > 0 {
+    only_tenant_lists(leases, worked[..worked.size - 1], farm, strip)
+  }
 }

@@ -21,6 +21,12 @@ pub data Field is Json {
 }
 
 pub fn survey(leases: Leases) -> List<Field> {
+  claim every strip: StripId {
+    result.sum(field => field.strips.count_of(strip)) == Int(strip < leases.tenants.size)
+  }
+
+  claim every field in result { is_held(leases, field) }
+
   join_strips(leases).map(strips => {
     valley = leases.valley
     tenant = leases.tenants[strips[0]]
@@ -37,11 +43,31 @@ pub fn survey(leases: Leases) -> List<Field> {
   })
 }
 
+// All of the field's strips are its tenant's.
+pub spec fn is_held(leases: Leases, field: Field) -> Bool {
+  field.strips.size > 0
+    and every strip in field.strips { leases.tenants.get(strip) == field.tenant }
+}
+
 // The strips of each field, in the order of their ids.
 fn join_strips(leases: Leases) -> List<List<StripId>> {
+  claim every strip: StripId {
+    result.sum(group => group.count_of(strip)) == Int(strip < leases.tenants.size)
+  }
+
+  claim every group in result {
+    group.size > 0 and every strip in group {
+      strip < leases.tenants.size and leases.tenants[strip] == leases.tenants[group[0]]
+    }
+  }
+
   var joined = graph.UnionFind()
   for strip in 0..leases.tenants.size {
+    invariant keeps_tenants_apart(joined, leases.tenants)
+
     for earlier in 0..strip {
+      invariant keeps_tenants_apart(joined, leases.tenants)
+
       if are_joined(leases.valley, leases.tenants, earlier, strip) {
         _ = joined.union(earlier, strip)
       }
@@ -50,10 +76,23 @@ fn join_strips(leases: Leases) -> List<List<StripId>> {
 
   var groups = Map<Size, List<StripId>>()
   for strip, label in joined.labels(leases.tenants.size) {
+    invariant every other: StripId {
+      groups.values().sum(group => group.count_of(other)) == Int(other < strip)
+    }
+
+    invariant every root, group in groups {
+      group.size > 0
+        and every other in group { other < strip and joined.smallest_in_set(other) == root }
+    }
+
     groups.get_or_insert(label, []).push(strip)
   }
 
   groups.values()
+}
+
+spec fn keeps_tenants_apart(joined: graph.UnionFind, tenants: [FarmId]) -> Bool {
+  every strip in 0..tenants.size { tenants.get(joined.smallest_in_set(strip)) == tenants[strip] }
 }
 
 fn nearest_gate(valley: Valley, yard: Rect, plots: [Rect]) -> (Point, Int) {

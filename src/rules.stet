@@ -205,6 +205,15 @@ fn reports_in_season(before: State, after: State) -> Bool {
   })
 }
 
+// This one is only proved, since testing it would mean going over every strip again.
+spec fn new_reports_are_true(before: State, after: State) -> Bool {
+  every key: (Text, Int) {
+    if before.reports.row(key) is none and after.reports.row(key) is some(report) {
+      before.games.row(key.0) is some(game) and contents(report).is_true_to(contents(game))
+    }
+  }
+}
+
 fn reports_stand(before: State, after: State) -> Bool {
   after.reports.all_changes(before.reports, ((id, _), old_row, _) => {
     old_row is none or not after.games.has(id)

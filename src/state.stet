@@ -207,6 +207,7 @@ pub State is saved_state.Stored {
     tx.guard_rule("strips and rents change only by an agreed swap", only_by_swap(before, after))
     if not tx.skips_proof {
       proved require every_change_has_a_swap(before, after)
+      proved require new_reports_are_true(before, after)
     }
 
     kept_in_full = tx.keeps_rule("an agreed swap is carried out exactly", in_full(before, after))
