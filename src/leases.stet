@@ -1,7 +1,7 @@
 // Who holds each strip. The claims on `Leases` hold for every one that's ever made or read back.
 import json { Json }
 import ./valley { FarmId, StripId, Valley }
-import ./ways { Way, find_ways, is_way_in }
+import ./ways { Way, find_ways, is_way_in, no_way_is_missed, strands_nothing }
 
 pub type Leases {
   pub readonly valley: Valley,
@@ -43,9 +43,18 @@ pub data Stranded { strips: List<StripId> }
 pub fn Leases.new(take valley: Valley, take tenants: List<FarmId>) -> Leases {
   require covers_valley(tenants, valley)
   claim fails == find_ways(valley, tenants).any(way => way.is_empty())
+  claim succeeds == strands_nothing(valley, tenants)
   claim if succeeds { result.valley == valley and result.tenants == tenants }
 
   ways = find_ways(valley, tenants)
+  prove every strip in 0..tenants.size {
+    every way: Way {
+      if is_way_in(valley, tenants, way, strip) { ways[strip].size > 0 }
+    }
+  } by {
+    no_way_is_missed(valley, tenants, way, strip)
+  }
+
   if ways.any(way => way.is_empty()) {
     fail Stranded { strips: valley.strip_ids().filter(strip => ways[strip].is_empty()) }
   }
@@ -70,12 +79,23 @@ pub fn are_distinct(moves: [Move]) -> Bool {
 // The leases once all of these moves have been made at the same time. Fails with `Stranded`.
 pub fn Leases.after(self, moves: [Move]) -> Leases {
   require are_distinct(moves), moves.all(move => @allows(move))
+  claim succeeds == strands_nothing(@valley, @tenants_after(moves))
   claim if succeeds { differ_by(self, result, moves) }
 
   var tenants = @tenants
-  for move in moves { tenants[move.strip] = move.to }
+  for done, move in moves {
+    invariant tenants == @tenants_after(moves[..done])
+
+    tenants[move.strip] = move.to
+  }
 
   Leases(@valley, tenants)
+}
+
+// Who would hold each strip after these moves.
+pub spec fn Leases.tenants_after(self, moves: [Move]) -> [FarmId] {
+  range_list(0, @tenants.size)
+    .map(strip => moves.first_where(move => move.strip == strip)?.to else @tenants[strip])
 }
 
 // Every one of the moves was made, and no other strip changed hands.

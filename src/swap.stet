@@ -5,6 +5,7 @@ import ./game { Game }
 import ./leases { Move, Stranded }
 import ./rents { Rent }
 import ./valley { FarmId, StripId }
+import ./ways
 
 // This bounds what a proposal stores. Any balance among 30 farms can be struck with 29 rents.
 pub type Rents = List<Rent> where it.size <= 100
@@ -53,6 +54,7 @@ pub type Refusal =
 
 // The game as it would be if these terms were carried out. Fails with a `Refusal` if they can't be.
 pub fn Terms.applied_to(self, game: Game) -> Game {
+  claim succeeds == @are_possible(game)
   claim if succeeds {
     @were_carried_out(game, result) and game.differs_only_in_holdings(result)
   }
@@ -74,6 +76,25 @@ pub fn Terms.applied_to(self, game: Game) -> Game {
 fn check_farms(game: Game, giver: FarmId, taker: FarmId) {
   if max(giver, taker) >= game.players.size { fail Refusal.no_such_farm(max(giver, taker)) }
   if giver == taker { fail Refusal.same_farm }
+}
+
+// All that a swap needs, apart from consent.
+pub spec fn Terms.are_possible(self, game: Game) -> Bool {
+  opaque
+
+  farm_count = game.players.size
+  game.season <= game.season_count
+    and @moves.size > 0
+    and leases.are_distinct(@moves)
+    and (every move in @moves {
+      game.leases.tenants.get(move.strip) == move.from
+        and move.to != move.from
+        and move.to < farm_count
+    })
+    and (every rent in @rents {
+      rent.payer != rent.payee and rent.payer < farm_count and rent.payee < farm_count
+    })
+    and ways.strands_nothing(game.leases.valley, game.leases.tenants_after(@moves))
 }
 
 pub spec fn Terms.were_carried_out(self, before: Game, after: Game) -> Bool {
@@ -104,7 +125,9 @@ pub Swap is Equal
 
 // To propose a swap is to consent to it.
 pub fn Swap.propose(proposer: FarmId, take terms: Terms, game: Game) -> Swap {
+  claim succeeds == (terms.names(proposer) and terms.are_possible(game))
   claim if succeeds { result.status is :open and result.consents == [proposer] }
+  claim if succeeds { result.proposer == proposer and result.terms == terms }
 
   _ = terms.applied_to(game)
   if not terms.parties().has(proposer) { fail Refusal.not_a_party }
@@ -116,6 +139,21 @@ pub fn Swap.consent(edit self, farm: FarmId, edit game: Game) {
   claim @terms == old @terms
   claim if fails { identical(self, old self) }
   claim every other in @consents { other == farm or (old @consents).has(other) }
+
+  // A party can consent to any open swap that's still possible, and no consent is lost.
+  claim succeeds == (old @status is :open and @terms.names(farm) and @terms.are_possible(old game))
+  claim if succeeds {
+    @consents.has(farm) and every other in old @consents { @consents.has(other) }
+  }
+
+  // The last consent carries the swap out, and any other leaves it open.
+  claim if succeeds {
+    if every party: FarmId { @consents.has(party) or not @terms.names(party) } {
+      @status is :agreed
+    } else {
+      @status is :open
+    }
+  }
 
   // The swap happens in full and only once, or the game is left as it was.
   claim if succeeds and @status is :agreed {
@@ -149,6 +187,9 @@ pub fn Swap.consent(edit self, farm: FarmId, edit game: Game) {
 
 // Any party may call off an open swap, even one that has consented to it.
 pub fn Swap.decline(edit self, farm: FarmId) {
+  claim succeeds == (old @status is :open and @terms.names(farm))
+  claim if succeeds { @status is :declined } else { identical(self, old self) }
+
   @check_may_answer(farm)
   @status = :declined
 }

@@ -16,6 +16,12 @@ pub spec fn is_way_in(valley: Valley, tenants: [FarmId], way: [StripId], strip: 
     }
 }
 
+pub spec fn strands_nothing(valley: Valley, tenants: [FarmId]) -> Bool {
+  every strip in 0..tenants.size {
+    any way: Way { is_way_in(valley, tenants, way, strip) }
+  }
+}
+
 // Whether a tractor may drive straight from one strip onto the other.
 pub fn are_joined(valley: Valley, tenants: [FarmId], a: StripId, b: StripId) -> Bool {
   require tenants.size == valley.strips.size, a < tenants.size, b < tenants.size
