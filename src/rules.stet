@@ -64,6 +64,22 @@ fn has_open_swap(state: State, game_id: Str, farm: FarmId) -> Bool {
   rows.any(((_, stored)) => contents(stored).terms.parties().has(farm))
 }
 
+// A newcomer may take a farm, which `own_farm` covers, but change nothing else.
+fn only_insiders(before: State, after: State, user_id: Str) -> Bool {
+  after.games.all_changes(before.games, (_, old_row, new_row) => {
+    (some(old_stored), some(new_stored)) = (old_row, new_row) else return true
+    (was, now) = (contents(old_stored), contents(new_stored))
+    is_in(was, user_id) or now == Game { ..was, players: now.players }
+  })
+    and after.swaps.all_changes(before.swaps, ((id, _), _, _) => {
+      before.game(id) is some(game) and is_in(game, user_id)
+    })
+}
+
+fn is_in(game: Game, user_id: Str) -> Bool {
+  game.agent == user_id or game.players.any(player => player == user_id)
+}
+
 // ## Swaps
 
 fn only_by_swap(before: State, after: State) -> Bool {
@@ -203,6 +219,10 @@ fn reports_in_season(before: State, after: State) -> Bool {
     (some(was), some(now)) = (before.game(id), after.game(id)) else return false
     contents(stored).season == number and was.season == number and now.season > number
   })
+}
+
+fn agent_reports(before: State, after: State, user_id: Str) -> Bool {
+  after.reports.all_changes(before.reports, ((id, _), _, _) => before.game(id)?.agent == user_id)
 }
 
 // This one is only proved, since testing it would mean going over every strip again.

@@ -263,6 +263,14 @@ pub State is saved_state.Stored {
       tx.keeps_rule("a player who leaves has no swap left open", no_swap_inherited(before, after))
     proved require kept_no_swap_inherited
 
+    kept_only_insiders =
+      tx.keeps_rule("only those in a game change it", only_insiders(before, after, tx.user_id))
+    proved require kept_only_insiders
+
+    kept_agent_reports =
+      tx.keeps_rule("only the agent ends a season", agent_reports(before, after, tx.user_id))
+    proved require kept_agent_reports
+
     // These limits are for each farm, so that one player can't use up another's share.
     few_open = swaps.all_new_values(
       before.swaps,

@@ -169,7 +169,30 @@ test "a player who leaves has no swap left open" {
     is none
 }
 
+fn decline(edit state: State) {
+  var swap = offer()
+  swap.decline(0)
+  state.save_swap("g", "s", swap)
+}
+
+test "only those in a game change it" {
+  (rule, outsider) = ("only those in a game change it", each("di", ""))
+  expect broken_rule(with_offer(), "ann", decline) is none
+  expect broken_rule(with_offer(), outsider, decline) == rule
+
+  renamed = Game { ..small_game(), name: "Mine" }
+  expect broken_rule(with_offer(), outsider, state => state.save_game("g", renamed)) == rule
+}
+
 // ## Seasons
+
+test "only the agent ends a season" {
+  expect broken_rule(with_offer(), "ann", state => {
+    var game = small_game()
+    state.add_report("g", season.close(edit game, 1, :fair))
+    state.save_game("g", game)
+  }) == "only the agent ends a season"
+}
 
 test "a game starts afresh, and keeps its deal and its length" {
   rule = "a game starts afresh, and keeps its deal and its length"
