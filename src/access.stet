@@ -17,11 +17,23 @@ import ./valley { FarmId }
 pub check Viewer { reader: Reader, role: Role, pub readonly game: Game }
 
 pub fn viewer_for(state: State, caller: http.SignedIn<Text>, game_id: Str) -> Viewer {
+  claim if is_in(state, game_id, caller.id) {
+    succeeds and result.is_for(state, game_id, caller.id)
+  } else {
+    fails e and identical(e, error.not_found())
+  }
+
   admit(state, caller.id, game_id)
 }
 
 // The same, for whoever a change is made for.
 pub fn writer_for(state: State, tx: Tx, game_id: Str) -> Viewer {
+  claim if is_in(state, game_id, tx.user_id) {
+    succeeds and result.is_for(state, game_id, tx.user_id)
+  } else {
+    fails e and identical(e, error.not_found())
+  }
+
   admit(state, tx.user_id, game_id)
 }
 
@@ -36,8 +48,26 @@ fn admit(state: State, member: Str, game_id: Str) -> Viewer {
   Viewer { reader, role, game }
 }
 
+spec fn is_in(state: State, game_id: Str, member: Str) -> Bool {
+  state.saved_game(game_id) is some(game)
+    and (game.agent == member or game.players.any(player => player == member))
+}
+
+spec fn Viewer.is_for(self, state: State, game_id: Str, member: Str) -> Bool {
+  @reader.owner == game_id and identical(state.saved_game(game_id), some(@game)) and match @role {
+    :agent => @game.agent == member
+    :player(farm) => farm < @game.players.size and @game.players[farm] == member
+  }
+}
+
 // The game that an invitation is for. A wrong one gets the same 404 as a game that doesn't exist.
 pub fn invited_to(state: State, game_id: Str, invitation: Str) -> Game {
+  claim if state.saved_game(game_id) is some(game) and game.invitation == invitation {
+    succeeds and identical(result, game)
+  } else {
+    fails e and identical(e, error.not_found())
+  }
+
   game = find_game(state, private_rows.read_as(game_id))
   error.found(if sha256.constant_time_eq(game.invitation, invitation) { some(game) } else { none })
 }

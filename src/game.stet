@@ -75,6 +75,12 @@ pub fn Game.has_one_farm_each(self) -> Bool {
   }
 }
 
+// Whether everyone who had a farm in the earlier game still has it.
+pub fn Game.keeps_players_of(self, earlier: Game) -> Bool {
+  @players.size == earlier.players.size
+    and every farm, player in earlier.players { player is none or @players[farm] == player }
+}
+
 pub type SeatRefusal = already_in_game | no_vacant_farm
 
 // Gives a newcomer the first vacant farm. Nobody gets two, or they could consent for both.
@@ -94,6 +100,7 @@ pub fn Game.seat(edit self, member: Str) {
   }
 
   claim if (old self).has_one_farm_each() { @has_one_farm_each() }
+  claim @keeps_players_of(old self)
 
   if @role_of(member) is not none { fail SeatRefusal.already_in_game }
   farm = @players.find_where(player => player is none) else fail SeatRefusal.no_vacant_farm

@@ -394,7 +394,14 @@ fn set_up_customer(name: Str) -> Customer {
   expect game.close(1).status() == 200
   expect game.agent.post("{game.path}/forecast", json.encode(game.ring())).status() == 200
   _ = game.offer(0, game.ring())
-  Customer { people: [game.agent] + game.players }
+
+  // The test knows a leak by its text, and some replies have only numbers. So it also makes sure
+  // that every route of a game turns a stranger away.
+  stranger = sign_up("{name}-stranger")
+  Customer {
+    people: [game.agent] + game.players,
+    refused: [(stranger, "/games/:id/* except /games/:id/players")],
+  }
 }
 
 test "each route keeps games apart" with scenarios {
@@ -417,6 +424,38 @@ test "an outsider can't read a game's figures" with scenarios {
         expect client.get("{game.path}/{page}").status() == status
       }
     }
+  })
+}
+
+// `two_worlds` would find these routes by itself, but it tries each number in a reply as an id, and
+// never gets through a valley's.
+fn Match.probe(self, client: TestClient, offer: Str, terms: Str) -> List<(Int, Text)> {
+  var replies = ["/games", @path, offer, "{offer}/forecast"].map(path => client.get(path))
+  for page in [
+    "map", "outlook", "standings", "seasons/1", "seasons/2", "swaps", "swaps?status=agreed",
+  ] {
+    replies.push(client.get("{@path}/{page}"))
+  }
+
+  for action in ["forecast", "swaps"] { replies.push(client.post("{@path}/{action}", terms)) }
+  for action in ["consent", "decline"] { replies.push(client.post("{offer}/{action}", "")) }
+  replies.push(client.post("{@path}/players", `{"invitation":"a guess"}`))
+  replies.push(client.post("{@path}/seasons/2/close", ""))
+  replies.push(client.delete(@path))
+  replies.map(reply => (Int(reply.status()), copy reply.body))
+}
+
+test "an outsider is sent the same replies whether or not a game exists" with scenarios {
+  with_server(() => {
+    (game, other) = (Match("dale"), Match("fell"))
+    expect game.consent(1, game.offer(0, Terms { moves: [game.spare(0, 1)] })).status() == 200
+    expect game.close(1).status() == 200
+    (offer, terms) = (game.offer(0, game.ring()), json.encode(game.ring()))
+
+    outsiders = [other.agent, other.players[1], sign_up("stranger"), anonymous()]
+    replies = outsiders.map(outsider => game.probe(outsider, offer, terms))
+    expect game.agent.delete(game.path).status() == 204
+    expect outsiders.map(outsider => game.probe(outsider, offer, terms)) == replies
   })
 }
 

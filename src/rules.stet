@@ -41,7 +41,7 @@ fn no_swap_inherited(before: State, after: State) -> Bool {
   after.games.all_changes(before.games, (id, old_row, new_row) => {
     (some(old_stored), some(new_stored)) = (old_row, new_row) else return true
     (was, now) = (contents(old_stored), contents(new_stored))
-    now.players == was.players or leavers_have_no_open_swap(after, id, was, now)
+    now.keeps_players_of(was) or leavers_have_no_open_swap(after, id, was, now)
   })
 }
 

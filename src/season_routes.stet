@@ -19,14 +19,10 @@ fn close(caller: SignedIn<Text>, request: Request, id: Str, number: Int) -> Resp
   database.write(request, caller, (state, tx) => {
     viewer = access.writer_for(state, tx, id)
     viewer.must_be_agent()
-    var game = viewer.game
-    report = season.close(edit game, number, weather) catch NotCurrent(_) {
+    report = state.end_season(id, viewer.game, number, weather) catch NotCurrent(_) {
       fail error.conflict("Season {number} isn't under way.", code: "not_current")
     }
 
-    state.save_game(id, game)
-    state.add_report(id, report)
-    state.lapse_swaps(id, :all)  // Their parties consented for more seasons than are now left.
     http.json_of(200, report)
   })
 }

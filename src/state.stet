@@ -5,6 +5,7 @@ part rules
 import server/private_rows { Private }
 import server/saved_state { Tx }
 import server/store
+import ./books { Weather }
 import ./game { Game }
 import ./rents
 import ./season { Report }
@@ -52,7 +53,12 @@ pub const database = saved_state.Database<State>.new()
 
 pub fn State.add_game(edit self, id: Str, take game: Game) { @games.insert(id, Private(id, game)) }
 
-pub fn State.save_game(edit self, id: Str, take game: Game) { @games.put(id, Private(id, game)) }
+pub fn State.save_game(edit self, id: Str, take game: Game) {
+  claim identical(@swaps, old @swaps) and identical(@reports, old @reports)
+  claim @games.differs_only_at(old @games, id) and identical(@saved_game(id), some(game))
+
+  @games.put(id, Private(id, game))
+}
 
 pub fn State.remove_game(edit self, id: Str) {
   // A new table won't compile until it's listed here.
@@ -118,6 +124,40 @@ pub fn State.add_consent(
   }
 
   answered
+}
+
+// Saves the end of a season, with its report. These claims are for the rules' proofs too.
+pub fn State.end_season(
+  edit self,
+  game_id: Str,
+  game: Game,
+  number: Int,
+  weather: Weather,
+) -> Report {
+  claim every key: (Text, Text) { is_kept_or_lapsed(old self, self, game_id, key) }
+  claim if succeeds {
+    number == game.season
+      and number <= game.season_count
+      and @games.differs_only_at(old @games, game_id)
+      and @games.row(game_id) is some(stored)
+      and identical(contents(stored), Game { ..game, season: number + 1 })
+  }
+
+  claim if succeeds {
+    @reports.differs_only_at(old @reports, (game_id, number))
+      and (old @reports).row((game_id, number)) is none
+      and @reports.row((game_id, number)) is some(stored)
+      and identical(contents(stored), result)
+      and result.season == number
+      and result.is_true_to(game)
+  }
+
+  var next = game
+  report = season.close(edit next, number, weather)
+  @save_game(game_id, next)
+  @add_report(game_id, report)
+  @lapse_swaps(game_id, :all)  // Their parties consented for more seasons than are now left.
+  report
 }
 
 // Which of a game's open swaps can no longer stand.
@@ -187,6 +227,12 @@ pub fn State.remove_member_from_a_game(edit self, member: Str) -> Bool {
   }
 
   true
+}
+
+// The game that's saved under an id. Only claims can call this.
+pub spec fn State.saved_game(self, id: Str) -> Game? {
+  stored = try @games.row(id)
+  if stored.owner == id { contents(stored) } else { none }
 }
 
 // Keep these two private, since they read any game's rows.
