@@ -16,20 +16,30 @@ import ./valley { FarmId }
 // Someone who is in a game, and that game as it was when they were let in.
 pub check Viewer { reader: Reader, role: Role, pub readonly game: Game }
 
+// A player's copy of the game has no invitation, so no route that reads can show them it.
 pub fn viewer_for(state: State, caller: http.SignedIn<Text>, game_id: Str) -> Viewer {
   claim if is_in(state, game_id, caller.id) {
-    succeeds and result.is_for(state, game_id, caller.id)
+    succeeds
+      and state.saved_game(game_id) is some(game)
+      and result.is_for(game_id, caller.id)
+      and identical(
+        result.game,
+        if game.agent == caller.id { game } else { Game { ..game, invitation: "" } },
+      )
   } else {
     fails e and identical(e, error.not_found())
   }
 
-  admit(state, caller.id, game_id)
+  Viewer { reader, role, game } = take admit(state, caller.id, game_id)
+  Viewer { reader, role, game: if role is :agent { game } else { Game { ..game, invitation: "" } } }
 }
 
-// The same, for whoever a change is made for.
+// The same, for whoever a change is made for. It has the whole game, since that may be saved.
 pub fn writer_for(state: State, tx: Tx, game_id: Str) -> Viewer {
   claim if is_in(state, game_id, tx.user_id) {
-    succeeds and result.is_for(state, game_id, tx.user_id)
+    succeeds
+      and result.is_for(game_id, tx.user_id)
+      and identical(state.saved_game(game_id), some(result.game))
   } else {
     fails e and identical(e, error.not_found())
   }
@@ -53,8 +63,8 @@ spec fn is_in(state: State, game_id: Str, member: Str) -> Bool {
     and (game.agent == member or game.players.any(player => player == member))
 }
 
-spec fn Viewer.is_for(self, state: State, game_id: Str, member: Str) -> Bool {
-  @reader.owner == game_id and identical(state.saved_game(game_id), some(@game)) and match @role {
+spec fn Viewer.is_for(self, game_id: Str, member: Str) -> Bool {
+  @reader.owner == game_id and match @role {
     :agent => @game.agent == member
     :player(farm) => farm < @game.players.size and @game.players[farm] == member
   }
@@ -85,6 +95,8 @@ pub fn Viewer.farm(self) -> FarmId? {
 }
 
 pub fn Viewer.invitation(self) -> Text? {
+  claim (result is not none) == (@role is :agent)
+
   if @role is :agent { @game.invitation } else { none }
 }
 
@@ -99,8 +111,11 @@ pub fn Viewer.own_farm(self) -> FarmId {
   @farm() else fail error.forbidden("Only a player may do this.", code: "not_player")
 }
 
-// Returns none if the row belongs to another game.
-pub fn Viewer.open<T: Copy>(self, stored: Private<T>) -> T? { stored.read(@reader) }
+// Returns none if the row belongs to another game. It's private, since a game's row has its
+// invitation.
+fn Viewer.open<T: Copy>(self, stored: Private<T>) -> T? { stored.read(@reader) }
+
+pub fn Viewer.open_swap(self, stored: Private<Swap>) -> Swap? { @open(stored) }
 
 pub fn Viewer.swap(self, state: State, id: Str) -> Swap {
   error.found(@open(error.found(state.swaps.get((@game_id(), id)))))

@@ -1,5 +1,6 @@
 // These tests run the real server on a simulated network, disk and clock.
 import json
+import sql
 import tasks
 import server/access_test { Customer }
 import server/request_search
@@ -401,16 +402,35 @@ fn set_up_customer(name: Str) -> Customer {
   Customer {
     people: [game.agent] + game.players,
     refused: [(stranger, "/games/:id/* except /games/:id/players")],
+    never_sees: [(game.players + [stranger], "invitations")],
   }
+}
+
+data SavedGame { invitation: Text, players: List<Text?> }
+data StoredGame is json.Json { row: SavedGame }
+
+// There's no database to query, so this answers `never_sees` from the store. It leaves out the
+// empty games that the test has players make, since they're the agents of those.
+fn invitations(_query: Sql) -> List<List<Text?>> {
+  games = scenarios.stored_rows("games").map(stored => {
+    (json.try_decode<StoredGame>(stored.value) else panic("unreadable game")).row
+  })
+
+  games
+    .filter(game => game.players.any(player => player is not none))
+    .map(game => [some(game.invitation)])
 }
 
 test "each route keeps games apart" with scenarios {
   set_time_limit(5m)
 
   // An invitation works for whoever has it.
-  access_test.run(with_server, set_up_customer, [
-    :shared_input("POST /games/:id/players", "invitation"),
-  ])
+  access_test.run(
+    with_server,
+    set_up_customer,
+    [:shared_input("POST /games/:id/players", "invitation")],
+    read_rows: invitations,
+  )
 }
 
 // The test above knows a leak by its text, and these replies have only numbers.

@@ -6,7 +6,10 @@ part of state
 
 fn agent_stays(before: State, after: State, user_id: Str) -> Bool {
   after.games.all_changes(before.games, (_, old_row, new_row) => match (old_row, new_row) {
-    (some(was), some(now)) => contents(now).agent == contents(was).agent
+    (some(old_stored), some(new_stored)) => {
+      (was, now) = (contents(old_stored), contents(new_stored))
+      now.agent == was.agent and (now.invitation == was.invitation or was.agent == user_id)
+    }
     (some(stored), none) | (none, some(stored)) => contents(stored).agent == user_id
     (none, none) => true
   })

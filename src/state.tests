@@ -130,6 +130,9 @@ test "a game is its maker's to run and to delete" {
   expect broken_rule(State {}, "di", state => state.add_game("g", new_game())) == rule
   expect broken_rule(with_offer(), "agent", state => state.save_game("g", usurped)) == rule
   expect broken_rule(with_offer(), each("ann", "di", ""), state => state.remove_game("g")) == rule
+
+  open_to_all = Game { ..small_game(), invitation: "" }
+  expect broken_rule(with_offer(), "ann", state => state.save_game("g", open_to_all)) == rule
 }
 
 // The rule that `user_id` would break by seating these players, while Bo's farm is vacant.

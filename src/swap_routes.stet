@@ -43,7 +43,7 @@ fn list(caller: SignedIn<Text>, request: Request, id: Str, wanted: WantedSwaps) 
     viewer = access.viewer_for(state, caller, id)
     rows = state.swaps.all_with_key(it => it.status, (id, wanted.status.name))
     page = rows.page(wanted.from, wanted.limit, ((_, swap_id), stored) => {
-      swap_view(swap_id, try viewer.open(stored))
+      swap_view(swap_id, try viewer.open_swap(stored))
     })
 
     Page { items: page.items, next: page.next }
