@@ -13,33 +13,24 @@ import ./state { State }
 import ./swap { Swap }
 import ./valley { FarmId }
 
-// Someone who is in a game, and that game as it was when they were let in.
+// Someone who is in a game, and that game as it was when they were let in. A player's copy has no
+// invitation, so no route can show them it.
 pub check Viewer { reader: Reader, role: Role, pub readonly game: Game }
 
-// A player's copy of the game has no invitation, so no route that reads can show them it.
 pub fn viewer_for(state: State, caller: http.SignedIn<Text>, game_id: Str) -> Viewer {
   claim if is_in(state, game_id, caller.id) {
-    succeeds
-      and state.saved_game(game_id) is some(game)
-      and result.is_for(game_id, caller.id)
-      and identical(
-        result.game,
-        if game.agent == caller.id { game } else { Game { ..game, invitation: "" } },
-      )
+    succeeds and result.is_for(state, game_id, caller.id)
   } else {
     fails e and identical(e, error.not_found())
   }
 
-  Viewer { reader, role, game } = take admit(state, caller.id, game_id)
-  Viewer { reader, role, game: if role is :agent { game } else { Game { ..game, invitation: "" } } }
+  admit(state, caller.id, game_id)
 }
 
-// The same, for whoever a change is made for. It has the whole game, since that may be saved.
+// The same, for whoever a change is made for.
 pub fn writer_for(state: State, tx: Tx, game_id: Str) -> Viewer {
   claim if is_in(state, game_id, tx.user_id) {
-    succeeds
-      and result.is_for(game_id, tx.user_id)
-      and identical(state.saved_game(game_id), some(result.game))
+    succeeds and result.is_for(state, game_id, tx.user_id)
   } else {
     fails e and identical(e, error.not_found())
   }
@@ -53,7 +44,8 @@ fn admit(state: State, member: Str, game_id: Str) -> Viewer {
   }
 
   reader = private_rows.read_as(game_id)
-  game = find_game(state, reader)
+  var game = find_game(state, reader)
+  if member != game.agent { game.invitation = "" }
   role = error.found(game.role_of(member))
   Viewer { reader, role, game }
 }
@@ -63,10 +55,13 @@ spec fn is_in(state: State, game_id: Str, member: Str) -> Bool {
     and (game.agent == member or game.players.any(player => player == member))
 }
 
-spec fn Viewer.is_for(self, game_id: Str, member: Str) -> Bool {
+spec fn Viewer.is_for(self, state: State, game_id: Str, member: Str) -> Bool {
+  game = state.saved_game(game_id) else return false
   @reader.owner == game_id and match @role {
-    :agent => @game.agent == member
-    :player(farm) => farm < @game.players.size and @game.players[farm] == member
+    :agent => game.agent == member and identical(@game, game)
+    :player(farm) => farm < game.players.size
+      and game.players[farm] == member
+      and identical(@game, Game { ..game, invitation: "" })
   }
 }
 

@@ -22,6 +22,7 @@ claim never uses private_rows.read_as except [
   access.writer_for,
   access.invited_to,
   state.State.lapse_swaps,
+  state.State.save_holdings,
   state.State.remove_member_from_a_game,
   state.State.rules,
 ]

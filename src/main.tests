@@ -65,7 +65,8 @@ test "a farm takes the invitation, which only the agent is shown" with scenarios
     expect wrong.body == ann.post("/games/nothing/players", `{"invitation":""}`).body
     expect ann.get(game.path).status() == 404 and ann.get("/games").int_at("items.size") == 0
 
-    expect game.join(ann).status() == 201
+    joined = game.join(ann)
+    expect joined.status() == 201 and not joined.contains(game.invitation)
     expect game.show().text_at("farms.0.player") == "ann"
     expect ann.get("/games").text_at("items.0.name") == "dale"
     expect not ann.get(game.path).contains(game.invitation)
@@ -204,6 +205,15 @@ test "terms can be weighed before and after they're proposed, which changes noth
     expect player.get("{offer}/forecast").text_at("error") == "not_open"
     expect player.get("{game.path}/outlook").int_at("farms.1.margin")
       == outlook.int_at("farms.1.margin") + weighed.int_at("changes.1.margin")
+  })
+}
+
+test "the invitation is the same after a swap and a season" with scenarios {
+  with_server(() => {
+    game = Match("dale")
+    expect game.consent(1, game.offer(0, Terms { moves: [game.spare(0, 1)] })).status() == 200
+    expect game.close(1).status() == 200
+    expect game.show().text_at("invitation") == game.invitation
   })
 }
 

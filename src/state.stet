@@ -89,6 +89,9 @@ pub fn State.add_consent(
   farm: FarmId,
   game: Game,
 ) -> Swap {
+  proved require @saved_game(key.0) is some(saved)
+    and identical(saved.leases, game.leases)
+    and identical(saved.rent_roll, game.rent_roll)
   claim identical(@reports, old @reports)
   claim if succeeds {
     identical(@swaps.row(key), some(Private(key.0, result)))
@@ -103,9 +106,10 @@ pub fn State.add_consent(
 
   claim if succeeds and result.status is :agreed {
     @games.differs_only_at(old @games, key.0)
-      and @games.row(key.0) is some(stored)
-      and swap.terms.were_carried_out(game, contents(stored))
-      and game.differs_only_in_holdings(contents(stored))
+      and (old @games).row(key.0) is some(old_stored)
+      and @games.row(key.0) is some(new_stored)
+      and contents(old_stored).differs_only_in_holdings(contents(new_stored))
+      and swap.terms.were_carried_out(contents(old_stored), contents(new_stored))
   } else {
     identical(@games, old @games)
   }
@@ -119,11 +123,17 @@ pub fn State.add_consent(
   answered.consent(farm, edit swapped)
   @save_swap(game_id, id, answered)
   if answered.status is :agreed {
-    @save_game(game_id, swapped)
+    @save_holdings(game_id, swapped)
     @lapse_swaps(game_id, :moving_a_strip_of(answered.terms))
   }
 
   answered
+}
+
+// Saves just the leases and the rents, since a player's copy of a game has no invitation.
+fn State.save_holdings(edit self, id: Str, swapped: Game) {
+  saved = @game(id) else panic("a swap's game exists")
+  @save_game(id, Game { ..saved, leases: swapped.leases, rent_roll: swapped.rent_roll })
 }
 
 // Saves the end of a season, with its report. These claims are for the rules' proofs too.
