@@ -67,14 +67,16 @@ fn has_open_swap(state: State, game_id: Str, farm: FarmId) -> Bool {
   rows.any(((_, stored)) => contents(stored).terms.parties().has(farm))
 }
 
-// A newcomer may take a farm, which `own_farm` covers, but change nothing else.
+// A newcomer may take a farm, which `own_farm` covers, but change nothing else. `agent_stays`
+// covers deleting a game, so its thousands of swaps needn't each be tested here.
 fn only_insiders(before: State, after: State, user_id: Str) -> Bool {
   after.games.all_changes(before.games, (_, old_row, new_row) => {
     (some(old_stored), some(new_stored)) = (old_row, new_row) else return true
     (was, now) = (contents(old_stored), contents(new_stored))
     is_in(was, user_id) or now == Game { ..was, players: now.players }
   })
-    and after.swaps.all_changes(before.swaps, ((id, _), _, _) => {
+    and after.swaps.all_changes(before.swaps, ((id, _), _, new_row) => {
+      if new_row is none and not after.games.has(id) { return true }
       before.game(id) is some(game) and is_in(game, user_id)
     })
 }
@@ -133,10 +135,12 @@ fn in_full(before: State, after: State) -> Bool {
 fn own_consent(before: State, after: State, user_id: Str) -> Bool {
   after.swaps.all_changes(before.swaps, ((id, _), old_row, new_row) => {
     stored = new_row else return true
-    game = before.game(id) else return false
+    earlier: List<FarmId> = if old_row is some(was) { contents(was).consents } else { [] }
     contents(stored).consents.all(farm => {
-      (old_row is some(was) and contents(was).consents.has(farm))
-        or (farm < game.players.size and game.players[farm] == user_id)
+      earlier.has(farm)
+        or (before.game(id) is some(game)
+          and farm < game.players.size
+          and game.players[farm] == user_id)
     })
   })
 }
