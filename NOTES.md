@@ -12,12 +12,12 @@
 3. No exchange leaves a strip without a way in for its tenant.
 4. Every strip has exactly one tenant in each season.
 5. Whatever rent one farm pays, another receives.
-6. A season is charged once, and its report never changes afterward.
-7. Nobody outside my game can see it or change it.
+6. A season is charged once, and its report never changes afterward. Nor do the starting strips that gains are measured against.
+7. Nobody outside my game can see it or change it. Only the agent is shown the invitation.
+8. An account plays at most one farm in a game, and the agent plays none. Nobody can take my farm from me, and I'm not held to its last player's consent to an open swap.
 
 ## Other rules
-- Everyone in a game sees all of it, including other farms' proposals. Only the agent sees the invitation.
-- The agent can't play a farm, propose or consent. An account plays at most one farm in a game.
+- Everyone in a game sees all of it, including other farms' proposals.
 - A game needn't be full. A vacant farm is worked and reported as usual, and a swap that names it waits for its player.
 - An agreed swap counts for the whole of the season that's under way.
 - An open swap lapses when the season ends, when another swap moves one of its strips, or when a party deletes their account.
