@@ -20,8 +20,9 @@ fn sign_up(name: Str) -> TestClient {
 // A game of three farms. Each player has the farm whose number is their place in the list.
 data Match { path: Text, invitation: Text, agent: TestClient, players: List<TestClient> = [] }
 
-fn Match.without_players(name: Str) -> Match {
-  agent = sign_up("{name}-agent")
+fn Match.without_players(name: Str) -> Match { Match.run_by(sign_up("{name}-agent"), name) }
+
+fn Match.run_by(agent: TestClient, name: Str) -> Match {
   made =
     agent.post("/games", json.object().put("name", name).put("farms", 3).put("seed", 1).finish())
   Match { path: "/games/{made.text_at("id")}", invitation: made.text_at("invitation"), agent }
@@ -226,6 +227,40 @@ test "a farm's next player isn't held to the last one's consent" with scenarios 
     expect game.join(sign_up("heir")).int_at("your_farm") == 0
     expect game.consent(1, offer).text_at("message") == "This swap is already lapsed."
     expect game.tenants() == before
+  })
+}
+
+// Games are cleared of a deleted account one at a time, oldest first. Giving it some games before
+// the one under test leaves time for a request to get in ahead of that.
+fn add_older_games(client: TestClient) {
+  for _ in 0..10 {
+    expect client.post("/games", `{"name":"Fell","farms":2}`).status() == 201
+  }
+}
+
+test "a consent doesn't outlast its account, even for a moment" with scenarios {
+  with_server(() => {
+    ann = sign_up("ann")
+    add_older_games(ann)
+    var game = Match.without_players("dale")
+    game.players = [ann, sign_up("bo")]
+    for player in game.players { expect game.join(player).status() == 201 }
+
+    (before, offer) = (game.tenants(), game.offer(0, Terms { moves: [game.spare(0, 1)] }))
+    expect ann.delete("/me").status() == 204
+    expect game.consent(1, offer).status() == 409
+    wait(1m)
+    expect game.status(offer) == "lapsed" and game.tenants() == before
+  })
+}
+
+test "an invitation doesn't outlast its agent's account, even for a moment" with scenarios {
+  with_server(() => {
+    (agent, ann) = (sign_up("agent"), sign_up("ann"))
+    add_older_games(agent)
+    game = Match.run_by(agent, "dale")
+    expect agent.delete("/me").status() == 204
+    expect game.join(ann).status() == 404
   })
 }
 
