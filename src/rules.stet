@@ -85,6 +85,38 @@ fn is_in(game: Game, user_id: Str) -> Bool {
   game.agent == user_id or game.players.any(player => player == user_id)
 }
 
+// ## Deleted accounts
+// An account's games are cleared some time after it has gone, so they may still name it. These two
+// rules are only proved.
+
+// No swap is agreed once the player of a farm that it names has deleted their account.
+spec fn no_leaver_agrees(before: State, after: State, accounts: Members) -> Bool {
+  every key: (Text, Text) {
+    if became_agreed(before.swaps.row(key), after.swaps.row(key)) {
+      after.swaps.row(key) is some(swap)
+        and before.games.row(key.0) is some(game)
+        and parties_have_accounts(contents(swap).terms, contents(game).players, accounts)
+    }
+  }
+}
+
+spec fn parties_have_accounts(terms: Terms, players: List<Text?>, accounts: Members) -> Bool {
+  opaque
+
+  every farm, player in players {
+    if terms.names(farm) and player is some(member) { accounts.get(member) is not none }
+  }
+}
+
+// Nobody takes a farm once the game's agent has deleted their account.
+spec fn no_leaver_invites(before: State, after: State, accounts: Members) -> Bool {
+  every id: Text {
+    if before.games.row(id) is some(was) and after.games.row(id) is some(now) {
+      accounts.get(contents(was).agent) is not none or contents(was).keeps_players_of(contents(now))
+    }
+  }
+}
+
 // ## Swaps
 
 fn only_by_swap(before: State, after: State) -> Bool {

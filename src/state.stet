@@ -2,6 +2,7 @@
 // synced to a log on disk before its response is sent.
 part rules
 
+import server/members { Members }
 import server/private_rows { Private }
 import server/saved_state { Tx }
 import server/store
@@ -326,6 +327,11 @@ pub State is saved_state.Stored {
     kept_agent_reports =
       tx.keeps_rule("only the agent ends a season", agent_reports(before, after, tx.user_id))
     proved require kept_agent_reports
+
+    if not tx.skips_proof {
+      proved require no_leaver_agrees(before, after, tx.members)
+      proved require no_leaver_invites(before, after, tx.members)
+    }
 
     // These limits are for each farm, so that one player can't use up another's share.
     few_open = swaps.all_new_values(
