@@ -15,6 +15,7 @@
 6. A season is charged once, and its report never changes afterward. Nor do the starting strips that gains are measured against.
 7. Nobody outside my game can see it or change it. Only the agent is shown the invitation.
 8. An account plays at most one farm in a game, and the agent plays none. Nobody can take my farm from me, and I'm not held to its last player's consent to an open swap.
+9. From the moment that an account is deleted, no swap is agreed on its consent, and its invitations let nobody in.
 
 ## Other rules
 - Everyone in a game sees all of it, including other farms' proposals.
@@ -25,5 +26,5 @@
 - A yard isn't a way in, and can't be swapped. Driving within a field is free.
 - A margin may be negative. Nobody goes bankrupt.
 - Farms with equal gains are listed in the order of their numbers.
-- A player who deletes their account leaves their farm vacant, with its strips and rents, for anyone with the invitation. An agent's games are deleted with their account.
+- A player who deletes their account leaves their farm vacant, with its strips and rents, for anyone with the invitation. An agent's games are deleted with their account. Games are cleared one at a time just afterward, and until its turn a game still shows the swaps as open and holds the farm.
 - An agent keeps at most 100 games, with names of up to 100 characters. A farm has at most 20 open proposals, and 500 in a game. A swap has at most 100 rents, each of 1 to 1,000,000 crowns.

@@ -5,6 +5,7 @@
 import error
 import sha256
 import server/http
+import server/members { Members }
 import server/private_rows { Private, Reader }
 import server/saved_state { Tx }
 import ./game { Game, Role }
@@ -65,15 +66,19 @@ spec fn Viewer.is_for(self, state: State, game_id: Str, member: Str) -> Bool {
   }
 }
 
-// The game that an invitation is for. A wrong one gets the same 404 as a game that doesn't exist.
-pub fn invited_to(state: State, game_id: Str, invitation: Str) -> Game {
-  claim if state.saved_game(game_id) is some(game) and game.invitation == invitation {
+// The game that an invitation is for. A wrong one gets the same 404 as a game that doesn't exist,
+// and so does one whose agent has deleted their account.
+pub fn invited_to(state: State, accounts: Members, game_id: Str, invitation: Str) -> Game {
+  claim if state.saved_game(game_id) is some(game)
+      and game.invitation == invitation
+      and accounts.get(game.agent) is not none {
     succeeds and identical(result, game)
   } else {
     fails e and identical(e, error.not_found())
   }
 
   game = find_game(state, private_rows.read_as(game_id))
+  _ = error.found(accounts.get(game.agent))
   error.found(if sha256.constant_time_eq(game.invitation, invitation) { some(game) } else { none })
 }
 

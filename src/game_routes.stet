@@ -77,7 +77,7 @@ data Invited is Json { invitation: Text }
 
 fn take_farm(caller: SignedIn<Text>, request: Request, id: Str, sent: Invited) -> Response {
   database.write(request, caller, (state, tx) => {
-    var game = access.invited_to(state, id, sent.invitation)
+    var game = access.invited_to(state, tx.members, id, sent.invitation)
     game.seat(tx.user_id) catch refusal { fail error.conflict(code: "{refusal}") }
     state.save_game(id, game)
     Created(game_view(access.writer_for(state, tx, id), tx.members)).respond()

@@ -254,6 +254,27 @@ test "a consent doesn't outlast its account, even for a moment" with scenarios {
   })
 }
 
+test "a deleted account calls off just the swaps that name its farm" with scenarios {
+  with_server(() => {
+    cy = sign_up("cy")
+    add_older_games(cy)
+    var game = Match.without_players("dale")
+    game.players = [sign_up("ann"), sign_up("bo"), cy]
+    for player in game.players { expect game.join(player).status() == 201 }
+
+    paid_by_cy = Terms {
+      moves: [game.spare(1, 0)],
+      rents: [Rent { payer: 2, payee: 1, amount: 5 }],
+    }
+
+    (named, unnamed) =
+      (game.offer(0, paid_by_cy), game.offer(0, Terms { moves: [game.spare(0, 1)] }))
+    expect cy.delete("/me").status() == 204
+    expect game.consent(1, named).text_at("message") == "This swap is already lapsed."
+    expect game.consent(1, unnamed).text_at("status") == "agreed"
+  })
+}
+
 test "an invitation doesn't outlast its agent's account, even for a moment" with scenarios {
   with_server(() => {
     (agent, ann) = (sign_up("agent"), sign_up("ann"))

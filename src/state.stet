@@ -10,7 +10,7 @@ import ./books { Weather }
 import ./game { Game }
 import ./rents
 import ./season { Report }
-import ./swap { Status, Swap, Terms }
+import ./swap { Refusal, Status, Swap, Terms }
 import ./valley { FarmId }
 
 pub data GameIndexes { agent: store.Index<Text>, member: store.Index<Text> }
@@ -89,8 +89,10 @@ pub fn State.add_consent(
   swap: Swap,
   farm: FarmId,
   game: Game,
+  accounts: Members,
 ) -> Swap {
   proved require @saved_game(key.0) is some(saved)
+    and identical(saved.players, game.players)
     and identical(saved.leases, game.leases)
     and identical(saved.rent_roll, game.rent_roll)
   claim identical(@reports, old @reports)
@@ -119,9 +121,15 @@ pub fn State.add_consent(
     every_change_has_a_swap(old self, self)
   }
 
+  claim if succeeds { parties_have_accounts(swap.terms, game.players, accounts) }
+
   (game_id, id) = key
   var answered = swap, swapped = game
   answered.consent(farm, edit swapped)
+
+  // The swap is still open only because its game hasn't yet been cleared of that account.
+  if has_lost_a_party(swap.terms, game, accounts) { fail Refusal.not_open(:lapsed) }
+
   @save_swap(game_id, id, answered)
   if answered.status is :agreed {
     @save_holdings(game_id, swapped)
@@ -129,6 +137,16 @@ pub fn State.add_consent(
   }
 
   answered
+}
+
+// Whether the player of a farm that these terms name has deleted their account.
+fn has_lost_a_party(terms: Terms, game: Game, accounts: Members) -> Bool {
+  claim result != parties_have_accounts(terms, game.players, accounts)
+
+  parties = terms.parties()
+  any farm, player in game.players {
+    parties.has(farm) and player is some(member) and accounts.get(member) is none
+  }
 }
 
 // Saves just the leases and the rents, since a player's copy of a game has no invitation.

@@ -61,7 +61,7 @@ fn consent(caller: SignedIn<Text>, request: Request, id: Str, swap_id: Str) -> R
     viewer = access.writer_for(state, tx, id)
     farm = viewer.own_farm()
     offer = viewer.swap(state, swap_id)
-    swap = state.add_consent((id, swap_id), offer, farm, viewer.game) catch refusal {
+    swap = state.add_consent((id, swap_id), offer, farm, viewer.game, tx.members) catch refusal {
       fail explain(refusal)
     }
 
