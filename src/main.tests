@@ -5,10 +5,12 @@ import tasks
 import server/access_test { Customer }
 import server/request_search
 import server/scenarios { Reply, TestClient, anonymous, as_user, wait }
+import ./books { Weather }
+import ./geometry { Rect }
 import ./leases { Move }
 import ./rents { Rent }
 import ./samples { give }
-import ./season { Report }
+import ./season { Report, Standing }
 import ./swap { Terms }
 
 fn with_server(scenario: fn()) { scenarios.run(main, scenario) }
@@ -55,6 +57,20 @@ test "a game needs a signed-in agent, a name and 2 to 30 farms" with scenarios {
     expect agent.post("/games", `{"name":"Dale","farms":1}`).status() == 400
     expect agent.post("/games", `{"name":"Dale","farms":31}`).status() == 400
     expect agent.post("/games", `{"name":"Dale","farms":2}`).int_at("strips.size") == 30
+  })
+}
+
+fn make_game(agent: TestClient, seed: Int, seasons: Int = 6) -> Reply {
+  setup =
+    json.object().put("name", "Dale").put("farms", 2).put("seed", seed).put("seasons", seasons)
+  agent.post("/games", setup.finish())
+}
+
+test "the seed chooses the valley" with scenarios {
+  with_server(() => {
+    agent = sign_up("agent")
+    valleys = [7, 7, 8].map(seed => make_game(agent, seed).json_at("strips"))
+    expect valleys[0] == valleys[1] and valleys[0] != valleys[2]
   })
 }
 
@@ -128,7 +144,13 @@ test "a deleted account leaves its farm vacant, and ends the games that it ran" 
 
 // ## Swaps
 
-data ShownStrip is json.Json { id: Size, tenant: Size, way_in: List<Size> }
+data ShownStrip is json.Json {
+  id: Size,
+  tenant: Size,
+  bounds: Rect,
+  way_in: List<Size>,
+  adjoins: List<Size>,
+}
 
 fn Match.strips(self) -> List<ShownStrip> {
   json.try_decode<List<ShownStrip>>(@show().json_at("strips")) else panic("unreadable strips")
@@ -172,6 +194,40 @@ fn Match.status(self, offer: Str) -> Text { @agent.get(offer).text_at("status") 
 fn moved(take tenants: List<Size>, moves: [Move]) -> List<Size> {
   for move in moves { tenants[move.strip] = move.to }
   tenants
+}
+
+test "each strip is shown with its neighbors" with scenarios {
+  with_server(() => {
+    strips = Match.without_players("dale").strips()
+    for strip in strips {
+      neighbors = strips.filter(other => other.bounds.adjoins(strip.bounds))
+      expect strip.adjoins == neighbors.map(other => other.id)
+    }
+  })
+}
+
+data Listed is json.Json { id: Text }
+data ListedPage is json.Json { items: List<Listed>, next: Text? }
+
+// The ids on each page of a list, at two to a page.
+fn pages(client: TestClient, path: Str) -> List<List<Text>> {
+  var found = List<List<Text>>(), from: Text = ""
+  loop {
+    page = json.decode<ListedPage>(client.get("{path}?limit=2&from={from}").body)
+    found.push(page.items.map(item => item.id))
+    from = page.next else return found
+  }
+}
+
+test "games and swaps are listed a page at a time, oldest first" with scenarios {
+  with_server(() => {
+    (game, agent) = (Match("dale"), sign_up("agent"))
+    games = List.filled_by(3, seed => make_game(agent, seed).text_at("id"))
+    expect pages(agent, "/games") == [[games[0], games[1]], [games[2]]]
+
+    swaps = List.filled_by(3, _ => game.propose(0, game.ring()).text_at("id"))
+    expect pages(game.agent, "{game.path}/swaps") == [[swaps[0], swaps[1]], [swaps[2]]]
+  })
 }
 
 test "no strip moves until the last party consents" with scenarios {
@@ -395,12 +451,14 @@ test "a whole game: each season charges each strip to the one farm that then hel
     with scenarios {
   with_server(() => {
     game = Match("dale")
-    var history = List<List<Size>>()
+    var history = List<List<Size>>(), gains = List.filled(3, 0)
     for number in 1..=6 {
       offer = game.offer(0, game.ring())
       for farm in 1..3 { expect game.consent(farm, offer).status() == 200 }
       history.push(game.tenants())
-      expect game.close(number).int_at("farms.2.rent") == 40 * number
+      report = game.close(number)
+      expect report.int_at("farms.2.rent") == 40 * number
+      for farm in 0..3 { gains[farm] += report.int_at("gains.{farm}") }
     }
 
     for i, tenants in history {
@@ -409,8 +467,34 @@ test "a whole game: each season charges each strip to the one farm that then hel
 
     standings = game.players[1].get("{game.path}/standings")
     expect standings.int_at("seasons_played") == 6 and standings.json_at("is_over") == "true"
+    for place in 0..3 {
+      expect standings.int_at("farms.{place}.gain") == gains[standings.int_at("farms.{place}.farm")]
+    }
+
     expect game.propose(0, game.ring()).text_at("error") == "game_over"
     expect game.close(7).status() == 409
+  })
+}
+
+test "a long game has every weather, and its standings total all of its reports" with scenarios {
+  with_server(() => {
+    agent = sign_up("agent")
+    path = "/games/{make_game(agent, seed: 1, seasons: 60).text_at("id")}"
+    reports = List.filled_by(
+      60,
+      i => json.decode<Report>(agent.post("{path}/seasons/{i + 1}/close", "").body),
+    )
+    expect Weather.all.all(weather => reports.any(report => report.weather == weather))
+
+    standings = agent.get("{path}/standings")
+    expect standings.json_at("is_over") == "true"
+    expect json.decode<List<Standing>>(standings.json_at("farms"))
+      == List.filled_by(2, farm => Standing {
+        farm,
+        gain: 0,
+        margin: reports.sum(report => report.farms[farm].margin),
+        harvest_kg: reports.sum(report => report.farms[farm].harvest_kg),
+      })
   })
 }
 
