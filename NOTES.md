@@ -1,12 +1,7 @@
 # Notes
 
 ## Open questions about the spec
-- **Who may be an agent?** Taken as anyone who signs up, so a stranger can fill the server. One account's 100 largest games, played to the end, take about 540 MB of memory and 10,000 small requests. With a limit of 1 GB, a second such account made every other game's writes fail with 507. The quotas are for each account, so they can't stop that. The alternative is that the operator names the agents.
-- **Is the invitation enough to take a farm?** Taken as yes, even after the last season. Someone who has it, including the agent, can take several farms with several accounts and consent for each. The agent can't change it or remove a player. The alternative is an invitation for each farm, which works once.
-- **What is a way in?** Taken as a lane beside the strip, or a chain of the same tenant's adjoining strips that leads to one. Nobody has a right of way over a neighbor's land.
-- **How long does rent run?** Taken as every season from the swap to the end of the game, even if the strips change hands again. A later swap can offset it.
-- **Must every farm in a swap both give and get land?** Taken as no. A farm may give up a strip for rent alone, or even all of its strips, since it has to consent.
-- **What ends a season?** Taken as the agent's word, and not a clock.
+None.
 
 ## Rules that must always hold
 1. A swap happens in full or doesn't happen at all.
@@ -18,8 +13,16 @@
 7. Nobody outside my game can see it or change it. Only the agent is shown the invitation.
 8. An account plays at most one farm in a game, and the agent plays none. Nobody can take my farm from me, and I'm not held to its last player's consent to an open swap.
 9. From the moment that an account is deleted, no swap is agreed on its consent, and its invitations let nobody in.
+10. As the game stands, every suggestion is a possible swap, and raises each of its farms' fair-weather margins by the share, or by one crown more.
+11. Swaps suggested together can all be agreed, in any order, and each farm gains just what it was shown.
 
 ## Other rules
+- Anyone who signs up may be an agent. The quotas are for each account, so they don't stop a stranger from filling the server.
+- A game's one invitation is enough to take a farm, even after the last season. Someone who has it, including the agent, can take several farms with several accounts. The agent can't change it or remove a player.
+- A way in is a lane beside the strip, or a chain of the same tenant's adjoining strips that leads to one. Nobody has a right of way over a neighbor's land.
+- Rent runs for every season from the swap to the end of the game, even if the strips change hands again. A later swap can offset it.
+- A farm in a swap needn't both give and get land. It may give up a strip for rent alone, or even all of its strips.
+- A season ends on the agent's word, and not by a clock.
 - Everyone in a game sees all of it, including other farms' proposals.
 - A game needn't be full. A vacant farm is worked and reported as usual, and a swap that names it waits for its player.
 - An agreed swap counts for the whole of the season that's under way.
@@ -32,3 +35,7 @@
 - A player who deletes their account leaves their farm vacant, with its strips and rents, for anyone with the invitation. An agent's games are deleted with their account. Games are cleared one at a time just afterward, and until its turn a game still shows the swaps as open and holds the farm.
 - Deleting an account takes its `password`, unless the caller logged in during the last ten minutes.
 - An agent keeps at most 100 games, with names of up to 100 characters. A farm has at most 20 open proposals, and 500 in a game, counting its earlier players'. A swap has at most 100 rents, each of 1 to 1,000,000 crowns.
+- A farm is left out of suggestions from the moment that its player's account is deleted.
+- Suggestions take no account of the quotas, so a party with a proposal to spare has to propose one.
+- If two suggestions tie, and one's moves are the start of the other's, the shorter comes first.
+- A request for suggestions is refused first for an outsider, then for a value that can't be read (such as a negative or blank `farm`), then for a game that's over, and then for a farm or a strip that doesn't exist. A blank `keep` keeps nothing.
