@@ -61,10 +61,20 @@ pub data FarmAccount {
   fields: List<FieldAccount>,
 }
 
-fn farm_account(farm: FarmId, take worked: List<FieldAccount>, rent: Int) -> FarmAccount {
+// A farm's account if it held these strips. Nothing that another farm holds comes into it.
+pub fn farm_account(
+  valley: Valley,
+  farm: FarmId,
+  held: [StripId],
+  rent: Int,
+  weather: Weather,
+) -> FarmAccount {
   claim result.farm == farm and result.rent == rent and adds_up(result)
-  claim result.fields == worked and totals_its_fields(result)
+  claim totals_its_fields(result)
+  claim every strip: StripId { times_listed(result.fields, strip) == held.count_of(strip) }
 
+  worked =
+    fields.survey_farm(valley, farm, held).map(field => field_account(valley, field, weather))
   sales = worked.sum(field => field.sales)
   growing_cost = worked.sum(field => field.growing_cost)
   travel_cost = worked.sum(field => field.travel_cost)
@@ -120,39 +130,7 @@ pub fn farm_accounts(leases: Leases, rent_roll: RentRoll, weather: Weather) -> L
 
   claim charge_each_strip_once(result, leases)
 
-  worked = fields.survey(leases).map(field => field_account(leases.valley, field, weather))
-  prove every strip: StripId {
-    times_listed(worked, strip) == Int(strip < leases.tenants.size)
-  }
-
-  prove every account in worked { fields.is_held(leases, account.field) }
-  var accounts = List<FarmAccount>()
-  for farm, rent in rent_roll.net {
-    invariant every earlier, account in accounts {
-      every strip: StripId {
-        times_listed(account.fields, strip) == Int(leases.tenants.get(strip) == earlier)
-      }
-    }
-
-    prove every strip: StripId {
-      times_listed(worked.filter(account => account.field.tenant == farm), strip)
-        == Int(leases.tenants.get(strip) == farm)
-    } by {
-      only_tenant_lists(leases, worked, farm, strip)
-    }
-
-    accounts.push(farm_account(farm, worked.filter(account => account.field.tenant == farm), rent))
-  }
-
-  accounts
-}
-
-proof fn only_tenant_lists(leases: Leases, worked: [FieldAccount], farm: Int, strip: StripId) {
-  require every account in worked { fields.is_held(leases, account.field) }
-  claim times_listed(worked.filter(account => account.field.tenant == farm), strip)
-    == if leases.tenants.get(strip) == farm { times_listed(worked, strip) } else { 0 }
-
-  if worked.size > 0 {
-    only_tenant_lists(leases, worked[..worked.size - 1], farm, strip)
-  }
+  leases.valley.farm_ids().map(farm => {
+    farm_account(leases.valley, farm, leases.held_by(farm), rent_roll.net[farm], weather)
+  })
 }

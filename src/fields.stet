@@ -4,7 +4,6 @@ import json { Json }
 import ./geometry { Point, Rect }
 import ./leases { Leases }
 import ./valley { FarmId, StripId, Valley }
-import ./ways { are_joined }
 
 const plow_width = 3
 
@@ -20,6 +19,7 @@ pub data Field is Json {
   turns: Int,
 }
 
+// Every farm's fields, in the order of their first strips.
 pub fn survey(leases: Leases) -> List<Field> {
   claim every strip: StripId {
     result.sum(field => field.strips.count_of(strip)) == Int(strip < leases.tenants.size)
@@ -27,9 +27,29 @@ pub fn survey(leases: Leases) -> List<Field> {
 
   claim every field in result { is_held(leases, field) }
 
-  join_strips(leases).map(strips => {
-    valley = leases.valley
-    tenant = leases.tenants[strips[0]]
+  var found = List<Field>()
+  for farm in 0..leases.valley.farm_count() {
+    found.append(survey_farm(leases.valley, farm, leases.held_by(farm)))
+  }
+
+  found.sorted_by(field => field.strips[0])
+}
+
+// All of the field's strips are its tenant's.
+pub spec fn is_held(leases: Leases, field: Field) -> Bool {
+  field.strips.size > 0
+    and every strip in field.strips { leases.tenants.get(strip) == field.tenant }
+}
+
+// The fields that a farm would work if it held these strips. Each has to have a way in.
+pub fn survey_farm(valley: Valley, tenant: FarmId, held: [StripId]) -> List<Field> {
+  claim every strip: StripId {
+    result.sum(field => field.strips.count_of(strip)) == held.count_of(strip)
+  }
+
+  claim every field in result { field.tenant == tenant and field.strips.size > 0 }
+
+  join_strips(valley, held).map(strips => {
     plots = strips.map(strip => valley.strips[strip].bounds)
     (gate, distance) = nearest_gate(valley, valley.yards[tenant], plots)
     Field {
@@ -43,56 +63,33 @@ pub fn survey(leases: Leases) -> List<Field> {
   })
 }
 
-// All of the field's strips are its tenant's.
-pub spec fn is_held(leases: Leases, field: Field) -> Bool {
-  field.strips.size > 0
-    and every strip in field.strips { leases.tenants.get(strip) == field.tenant }
-}
-
-// The strips of each field, in the order of their ids.
-fn join_strips(leases: Leases) -> List<List<StripId>> {
+// The strips of each field, in the order that they're given.
+fn join_strips(valley: Valley, held: [StripId]) -> List<List<StripId>> {
   claim every strip: StripId {
-    result.sum(group => group.count_of(strip)) == Int(strip < leases.tenants.size)
+    result.sum(group => group.count_of(strip)) == held.count_of(strip)
   }
 
-  claim every group in result {
-    group.size > 0 and every strip in group {
-      strip < leases.tenants.size and leases.tenants[strip] == leases.tenants[group[0]]
-    }
-  }
+  claim every group in result { group.size > 0 }
 
   var joined = graph.UnionFind()
-  for strip in 0..leases.tenants.size {
-    invariant keeps_tenants_apart(joined, leases.tenants)
-
-    for earlier in 0..strip {
-      invariant keeps_tenants_apart(joined, leases.tenants)
-
-      if are_joined(leases.valley, leases.tenants, earlier, strip) {
-        _ = joined.union(earlier, strip)
-      }
+  for at, strip in held {
+    for earlier in 0..at {
+      if valley.are_adjoining(held[earlier], strip) { _ = joined.union(earlier, at) }
     }
   }
 
   var groups = Map<Size, List<StripId>>()
-  for strip, label in joined.labels(leases.tenants.size) {
-    invariant every other: StripId {
-      groups.values().sum(group => group.count_of(other)) == Int(other < strip)
+  for at, label in joined.labels(held.size) {
+    invariant every strip: StripId {
+      groups.values().sum(group => group.count_of(strip)) == held[..at].count_of(strip)
     }
 
-    invariant every root, group in groups {
-      group.size > 0
-        and every other in group { other < strip and joined.smallest_in_set(other) == root }
-    }
+    invariant every _, group in groups { group.size > 0 }
 
-    groups.get_or_insert(label, []).push(strip)
+    groups.get_or_insert(label, []).push(held[at])
   }
 
   groups.values()
-}
-
-spec fn keeps_tenants_apart(joined: graph.UnionFind, tenants: [FarmId]) -> Bool {
-  every strip in 0..tenants.size { tenants.get(joined.smallest_in_set(strip)) == tenants[strip] }
 }
 
 fn nearest_gate(valley: Valley, yard: Rect, plots: [Rect]) -> (Point, Int) {

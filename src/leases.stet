@@ -62,6 +62,13 @@ pub fn Leases.new(take valley: Valley, take tenants: List<FarmId>) -> Leases {
   Leases { valley, tenants, ways }
 }
 
+// A farm's strips, in the order of their ids.
+pub fn Leases.held_by(self, farm: FarmId) -> List<StripId> {
+  claim every strip: StripId { result.count_of(strip) == Int(@tenants.get(strip) == farm) }
+
+  @valley.strip_ids().filter(strip => @tenants[strip] == farm)
+}
+
 // One strip's lease passing from one farm to another.
 pub data Move is Json { strip: StripId, from: FarmId, to: FarmId }
 

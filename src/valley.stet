@@ -19,6 +19,10 @@ pub fn Valley.farm_count(self) -> Size { @yards.size }
 
 pub fn Valley.is_beside_lane(self, plot: Rect) -> Bool { @lanes.any(lane => lane.adjoins(plot)) }
 
+pub fn Valley.are_adjoining(self, a: StripId, b: StripId) -> Bool {
+  @strips[a].bounds.adjoins(@strips[b].bounds)
+}
+
 pub fn Valley.strip_ids(self) -> List<StripId> { List.filled_by(@strips.size, id => StripId(id)) }
 
 pub fn Valley.farm_ids(self) -> List<FarmId> { List.filled_by(@yards.size, id => FarmId(id)) }
