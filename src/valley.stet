@@ -23,6 +23,8 @@ pub fn Valley.are_adjoining(self, a: StripId, b: StripId) -> Bool {
   @strips[a].bounds.adjoins(@strips[b].bounds)
 }
 
+pub fn Valley.area_of(self, ids: [StripId]) -> Int { ids.sum(id => @strips[id].bounds.area()) }
+
 pub fn Valley.strip_ids(self) -> List<StripId> { List.filled_by(@strips.size, id => StripId(id)) }
 
 pub fn Valley.farm_ids(self) -> List<FarmId> { List.filled_by(@yards.size, id => FarmId(id)) }
