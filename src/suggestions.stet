@@ -1,0 +1,82 @@
+// Finds the swaps among two or three farms that leave each of them better off.
+import json { Json }
+import ./forecast { Effect }
+import ./game { Game }
+import ./leases { Move }
+import ./paging { PageSize }
+import ./shares { Gain, Gains }
+import ./swap { Refusal, Terms }
+import ./trades { Market, ParcelId }
+
+const least_share = 10
+
+pub data Wanted { limit: PageSize = 10 }
+
+pub data Suggestion is Json { terms: Terms, changes: List<Effect> }
+
+// The best swaps that are wanted, best first. Fails with a `Refusal`.
+pub fn suggest(game: Game, wanted: Wanted) -> List<Suggestion> {
+  if game.is_over() { fail Refusal.game_over }
+
+  choose(ranked_candidates(Market(game)), wanted).map(candidate => Suggestion(candidate, game))
+}
+
+// A swap that the search has found, with its moves in the order of their strips.
+data Candidate { moves: List<Move>, gains: Gains }
+
+// Each parcel's tenant gives it up for the next one in the ring.
+fn Candidate.new(market: Market, ring: [ParcelId]) -> Candidate {
+  var moves = List<Move>(), gains = List<Gain>()
+  for i, given in ring {
+    got = ring[(i + 1) % ring.size]
+    (farm, parcel) = (market.parcels[given].tenant, market.parcels[got])
+    for strip in parcel.strips { moves.push(Move { strip, from: parcel.tenant, to: farm }) }
+    gains.push(Gain { farm, crowns: market.gains[given][got] })
+  }
+
+  Candidate { moves: moves.sorted(), gains: gains.sorted_by(gain => gain.farm) }
+}
+
+fn Candidate.share(self) -> Int { shares.share_of(@gains) }
+
+fn ranked_candidates(market: Market) -> List<Candidate> {
+  var found = List<Candidate>()
+  for_each_ring(market, ring => {
+    candidate = Candidate(market, ring)
+    if candidate.share() >= least_share { found.push(candidate) }
+  })
+
+  found.sort_by(candidate => (-candidate.share(), candidate.gains.size, candidate.moves[..]))
+  found
+}
+
+// Visits each ring of two or three trades once, starting from its lowest-numbered farm.
+fn for_each_ring(market: Market, visit: fn([ParcelId])) {
+  for first, parcel in market.parcels {
+    for second, _ in market.gains[first] {
+      if market.parcels[second].tenant < parcel.tenant { continue }
+
+      if market.gains[second].has(first) { visit([first, second]) }
+      for third, _ in market.gains[second] {
+        if market.parcels[third].tenant > parcel.tenant and market.gains[third].has(first) {
+          visit([first, second, third])
+        }
+      }
+    }
+  }
+}
+
+fn choose(ranked: [Candidate], wanted: Wanted) -> List<Candidate> {
+  copy ranked.first_items(wanted.limit)
+}
+
+// The search takes shortcuts, so what it finds is checked against the game's own forecast.
+fn Suggestion.new(candidate: Candidate, game: Game) -> Suggestion {
+  terms = Terms { moves: candidate.moves, rents: shares.even_out(candidate.gains) }
+  changes = forecast.effects(terms, game) catch _ { panic("the search finds only possible swaps") }
+  if changes.map(change => change.margin) != shares.fair_rises(candidate.gains) {
+    panic("the search prices a swap as its forecast does")
+  }
+
+  Suggestion { terms, changes }
+}
