@@ -7,16 +7,29 @@ import ./paging { PageSize }
 import ./shares { Gain, Gains }
 import ./swap { Refusal, Terms }
 import ./trades { Market, ParcelId }
+import ./valley { FarmId, StripId }
 
 const least_share = 10
+pub const default_limit = 10
 
-pub data Wanted { limit: PageSize = 10 }
+// `farm` has to be in each swap, and none may move a strip in `keep`. If they're wanted `together`,
+// no farm is in two of them.
+pub data Wanted {
+  farm: FarmId? = none,
+  keep: List<StripId> = [],
+  together: Bool = false,
+  limit: PageSize = default_limit,
+}
 
 pub data Suggestion is Json { terms: Terms, changes: List<Effect> }
 
 // The best swaps that are wanted, best first. Fails with a `Refusal`.
 pub fn suggest(game: Game, wanted: Wanted) -> List<Suggestion> {
   if game.is_over() { fail Refusal.game_over }
+  if wanted.farm is some(farm) and farm >= game.players.size { fail Refusal.no_such_farm(farm) }
+  for strip in wanted.keep {
+    if strip >= game.leases.tenants.size { fail Refusal.no_such_strip(strip) }
+  }
 
   choose(ranked_candidates(Market(game)), wanted).map(candidate => Suggestion(candidate, game))
 }
@@ -38,6 +51,12 @@ fn Candidate.new(market: Market, ring: [ParcelId]) -> Candidate {
 }
 
 fn Candidate.share(self) -> Int { shares.share_of(@gains) }
+
+fn Candidate.includes(self, farm: FarmId) -> Bool { @gains.any(gain => gain.farm == farm) }
+
+fn Candidate.shares_farm_with(self, other: Candidate) -> Bool {
+  @gains.any(gain => other.includes(gain.farm))
+}
 
 fn ranked_candidates(market: Market) -> List<Candidate> {
   var found = List<Candidate>()
@@ -67,7 +86,17 @@ fn for_each_ring(market: Market, visit: fn([ParcelId])) {
 }
 
 fn choose(ranked: [Candidate], wanted: Wanted) -> List<Candidate> {
-  copy ranked.first_items(wanted.limit)
+  kept = Set.of(wanted.keep)
+  var chosen = List<Candidate>()
+  for candidate in ranked {
+    if chosen.size == wanted.limit { break }
+    if wanted.farm is some(farm) and not candidate.includes(farm) { continue }
+    if candidate.moves.any(move => kept.has(move.strip)) { continue }
+    if wanted.together and chosen.any(other => other.shares_farm_with(candidate)) { continue }
+    chosen.push(candidate)
+  }
+
+  chosen
 }
 
 // The search takes shortcuts, so what it finds is checked against the game's own forecast.

@@ -67,3 +67,33 @@ test "a farm that's already too small isn't made smaller" {
   expect found.all(one => area_of(one.terms.applied_to(game), 0) >= area_of(game, 0))
   expect found[0].in_brief() == "7: 0>1, 31: 1>0; 1 pays 0 67" and found[0].rises() == [162, 161]
 }
+
+// ## Options
+
+fn briefs(game: Game, wanted: Wanted) -> List<Text> {
+  suggest(game, wanted).map(found => found.in_brief())
+}
+
+test "a farm can ask for its own swaps" {
+  expect briefs(long_dale(), Wanted { farm: 3, limit: 1 })
+    == ["4: 1>2, 19: 3>1, 58: 2>3; 1 pays 3 192, 2 pays 3 277"]
+  expect briefs(long_dale(players: 2), Wanted { farm: 2, limit: 200 }).is_empty()
+}
+
+test "a strip that's kept isn't moved, even as part of a parcel" {
+  expect briefs(long_dale(players: 2), Wanted { keep: [49], limit: 200 }).size == 39
+  expect briefs(long_dale(), Wanted { keep: [29], together: true })[1]
+    == "24: 3>0, 49: 0>3; 3 pays 0 28"
+}
+
+test "swaps that are wanted together have no farm in common" {
+  expect briefs(long_dale(), Wanted { together: true })
+    == ["4: 1>2, 16: 2>1; 1 pays 2 188", "28: 3>0, 29: 3>0, 49: 0>3; 3 pays 0 140"]
+}
+
+test "options have to name farms and strips that exist, in a game that isn't over" {
+  expect suggest(long_dale(), Wanted { farm: 4 }) fails :no_such_farm(4)
+  expect suggest(long_dale(), Wanted { keep: [3, 60] }) fails :no_such_strip(60)
+  expect suggest(long_dale(), Wanted { farm: 3, keep: [59] }) succeeds
+  expect suggest(Game { ..long_dale(), season: 2 }, Wanted {}) fails :game_over
+}
