@@ -11,6 +11,7 @@ import ./leases { Move }
 import ./rents { Rent }
 import ./samples { give }
 import ./season { Report, Standing }
+import ./suggestions { Suggestion }
 import ./swap { Terms }
 
 fn with_server(scenario: fn()) { scenarios.run(main, scenario) }
@@ -429,6 +430,116 @@ test "whatever fails, a swap is saved whole or not at all" with scenarios {
   })
 }
 
+// ## Suggestions
+
+// A game of four farms, which these people play.
+fn long_dale(take players: List<TestClient>) -> Match {
+  agent = sign_up("agent")
+  made = agent.post("/games", `{"name":"Long Dale","farms":4,"seasons":1,"seed":3}`)
+  path = "/games/{made.text_at("id")}"
+  game = Match { path, invitation: made.text_at("invitation"), agent, players }
+  for player in game.players { expect game.join(player).status() == 201 }
+  game
+}
+
+fn four_players() -> List<TestClient> { List.filled_by(4, farm => sign_up("player-{farm}")) }
+
+fn Match.ask(self, options: Str) -> Reply { @players[0].get("{@path}/suggestions?{options}") }
+
+fn Match.suggestions(self, options: Str) -> List<Suggestion> {
+  json.decode<List<Suggestion>>(@ask(options).json_at("suggestions"))
+}
+
+fn Match.margins(self) -> List<Int> {
+  outlook = @agent.get("{@path}/outlook")
+  List.filled_by(@players.size, farm => outlook.int_at("farms.{farm}.margin"))
+}
+
+// Proposes a suggestion, and has each of its farms consent.
+fn Match.agree(self, suggestion: Suggestion) {
+  farms = suggestion.terms.parties()
+  offer = @offer(farms[0], suggestion.terms)
+  for farm in farms[1..] { expect @consent(farm, offer).status() == 200 }
+  expect @status(offer) == "agreed"
+}
+
+test "a suggestion has terms to propose and their forecast, and open swaps don't affect it"
+    with scenarios {
+  with_server(() => {
+    game = long_dale(four_players())
+    reply = game.agent.get("{game.path}/suggestions")
+    terms = reply.json_at("suggestions.0.terms")
+    expect reply.int_at("suggestions.size") == 10
+    expect terms
+      == `{"moves":[{"strip":4,"from":1,"to":2},{"strip":16,"from":2,"to":1}],`
+        + `"rents":[{"payer":1,"payee":2,"amount":188}]}`
+    expect reply.json_at("suggestions.0.changes")
+      == game.agent.post("{game.path}/forecast", terms).json_at("changes")
+    expect scenarios.stored_rows("swaps").is_empty()
+
+    expect game.players[1].post("{game.path}/swaps", terms).status() == 201
+    expect game.ask("").body == reply.body
+  })
+}
+
+test "each option for suggestions is passed on" with scenarios {
+  with_server(() => {
+    game = long_dale(four_players())
+    expect game.suggestions("limit=13").size == 13
+    expect game.suggestions("farm=3&limit=1").map(found => found.terms.moves)
+      == [[give(4, 1, 2), give(19, 3, 1), give(58, 2, 3)]]
+    expect game.suggestions("together=true&keep=0,29")[1].terms.moves
+      == [give(24, 3, 0), give(49, 0, 3)]
+    expect game.ask("together=false&keep=").body == game.ask("").body
+  })
+}
+
+test "swaps suggested together give what was shown, even if they're agreed at once" with scenarios {
+  with_server(() => {
+    game = long_dale(four_players())
+    (before, round) = (game.margins(), game.suggestions("together=true"))
+    expect round.size == 2
+    match each("in order", "backward", "at once") {
+      "in order" => for suggestion in round { game.agree(suggestion) }
+      "backward" => for suggestion in round.reversed() { game.agree(suggestion) }
+      else => simulate(only: [], () => { _ = tasks.map_index(2, i => game.agree(round[i])) })
+    }
+
+    after = game.margins()
+    expect List.filled_by(4, farm => after[farm] - before[farm]) == [168, 404, 404, 167]
+  })
+}
+
+test "a farm isn't in a suggestion once its account is deleted, even for a moment" with scenarios {
+  with_server(() => {
+    cy = sign_up("cy")
+    add_older_games(cy)
+    game = long_dale([sign_up("ann"), sign_up("bo"), cy])
+    expect game.suggestions("farm=2").size == 10
+    expect cy.delete("/me").status() == 204
+    expect game.suggestions("limit=200").size == 47
+  })
+}
+
+test "suggestions are refused for bad options, to outsiders and after the last season"
+    with scenarios {
+  with_server(() => {
+    (game, outsider) = (long_dale(four_players()), sign_up("outsider"))
+    expect game.ask("farm=4").text_at("error") == "no_such_farm"
+    expect game.ask("keep=3,60").text_at("error") == "no_such_strip"
+    for options in [
+      "farm=4", "farm=-1", "farm=x", "farm=", "keep=3,60", "keep=x", "keep=3,", "keep=-1",
+      "keep=3&keep=4", "limit=0", "limit=201", "together=maybe",
+    ] {
+      expect game.ask(options).status() == 400
+      expect outsider.get("{game.path}/suggestions?{options}").status() == 404
+    }
+
+    expect game.close(1).status() == 200
+    expect game.ask("").status() == 409 and game.ask("").text_at("error") == "game_over"
+  })
+}
+
 // ## Seasons
 
 fn Match.close(self, number: Int) -> Reply { @agent.post("{@path}/seasons/{number}/close", "") }
@@ -544,6 +655,7 @@ fn set_up_customer(name: Str) -> Customer {
   expect game.players[1].post("{game.offer(0, game.ring())}/decline", "").status() == 200
   expect game.close(1).status() == 200
   expect game.agent.post("{game.path}/forecast", json.encode(game.ring())).status() == 200
+  expect game.ask("keep=4,17").status() == 200
   _ = game.offer(0, game.ring())
 
   // The test knows a leak by its text, and some replies have only numbers. So it also makes sure
@@ -590,7 +702,7 @@ test "an outsider can't read a game's figures" with scenarios {
     expect game.close(1).status() == 200
     for (client, status) in [(game.agent, 200), (outsider, 404)] {
       expect client.post("{game.path}/forecast", json.encode(game.ring())).status() == status
-      for page in ["outlook", "standings", "seasons/1"] {
+      for page in ["outlook", "standings", "seasons/1", "suggestions"] {
         expect client.get("{game.path}/{page}").status() == status
       }
     }
@@ -603,6 +715,7 @@ fn Match.probe(self, client: TestClient, offer: Str, terms: Str) -> List<(Int, T
   var replies = ["/games", @path, offer, "{offer}/forecast"].map(path => client.get(path))
   for page in [
     "map", "outlook", "standings", "seasons/1", "seasons/2", "swaps", "swaps?status=agreed",
+    "suggestions", "suggestions?farm=3",
   ] {
     replies.push(client.get("{@path}/{page}"))
   }

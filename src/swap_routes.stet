@@ -2,6 +2,7 @@
 import error
 import json { Json }
 import server/http { Created, Reply, Request, Response, SignedIn }
+import server/members { Members }
 import server/verbs { Verbs }
 import ./access
 import ./books { FarmAccount }
@@ -11,8 +12,9 @@ import ./leases { Move }
 import ./paging { Page, PageSize }
 import ./rents { Rent }
 import ./state { database }
+import ./suggestions { Suggestion }
 import ./swap { Refusal, Status, Swap, Terms }
-import ./valley { FarmId }
+import ./valley { FarmId, StripId }
 
 pub fn add_routes(edit router: http.Router<Text>) {
   router.write("POST /games/:id/swaps", propose)
@@ -23,6 +25,7 @@ pub fn add_routes(edit router: http.Router<Text>) {
   router.read("GET /games/:id/outlook", show_outlook)
   router.read("POST /games/:id/forecast", forecast_terms)
   router.read("GET /games/:id/swaps/:swap_id/forecast", forecast_swap)
+  router.read("GET /games/:id/suggestions", suggest)
 }
 
 fn propose(caller: SignedIn<Text>, request: Request, id: Str, terms: Terms) -> Response {
@@ -106,6 +109,53 @@ fn forecast_swap(caller: SignedIn<Text>, request: Request, id: Str, swap_id: Str
     if swap.status is not :open { fail explain(:not_open(swap.status)) }
     Forecast(swap.terms, viewer.game)
   })
+}
+
+data SuggestionOptions {
+  farm: FarmId? = none,
+  keep: Text = "",
+  together: Bool = false,
+  limit: PageSize = suggestions.default_limit,
+}
+
+SuggestionOptions is http.Query { null_is_none = false }
+
+data Suggestions is Json { suggestions: List<Suggestion> }
+
+// The options are read late, so that an outsider gets 404 whatever they are.
+fn suggest(
+  caller: SignedIn<Text>,
+  request: Request,
+  id: Str,
+  sent: http.Later<SuggestionOptions>,
+) -> Suggestions {
+  accounts = database.members()
+  database.read(request, state => {
+    game = without_leavers(access.viewer_for(state, caller, id).game, accounts.value)
+    SuggestionOptions { farm, keep, together, limit } = sent.read()
+    wanted = suggestions.Wanted { farm, keep: read_strips(keep), together, limit }
+    found = suggestions.suggest(game, wanted) catch refusal { fail explain(refusal) }
+    Suggestions { suggestions: found }
+  })
+}
+
+// Reads a list such as "4,17".
+fn read_strips(text: Str) -> List<StripId> {
+  if text.is_empty() { return [] }
+  text.split(',').map(number => {
+    read_strip(number) else fail error.bad_request("`keep` has to be a list such as 4,17.")
+  })
+}
+
+fn read_strip(number: Str) -> StripId? { StripId.of(try number.to_int()) }
+
+// A game names a deleted account until it's cleared, but no swap with that farm can be agreed.
+fn without_leavers(game: Game, accounts: Members) -> Game {
+  players = game.players.map(player => {
+    if player is some(member) and accounts.get(member) is not none { copy player } else { none }
+  })
+
+  Game { ..game, players }
 }
 
 fn explain(refusal: Refusal) -> error.Error {
