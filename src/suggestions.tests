@@ -1,5 +1,9 @@
+import random
 import ./game { Setup }
+import ./leases { Stranded }
+import ./rents { Rent }
 import ./samples { give }
+import ./valley { Valley }
 
 // A new game, with players on its first farms.
 fn new_game(farms: Int, seed: Int, players: Int) -> Game {
@@ -96,4 +100,168 @@ test "options have to name farms and strips that exist, in a game that isn't ove
   expect suggest(long_dale(), Wanted { keep: [3, 60] }) fails :no_such_strip(60)
   expect suggest(long_dale(), Wanted { farm: 3, keep: [59] }) succeeds
   expect suggest(Game { ..long_dale(), season: 2 }, Wanted {}) fails :game_over
+}
+
+// ## A model that puts every swap to the forecast
+
+// The strips that the game says would be stranded, if this one went to another farm.
+fn model_parcel(game: Game, strip: StripId) -> List<StripId> {
+  tenant = game.leases.tenants[strip]
+  var strips: List<StripId> = [strip]
+  _ = game.leases.after([give(strip, tenant, (tenant + 1) % game.players.size)]) catch Stranded(e) {
+    for other in e.strips { strips.push_unique(other) }
+  }
+
+  strips
+}
+
+fn model_area(valley: Valley, tenants: [FarmId], farm: FarmId) -> Int {
+  valley.strip_ids()
+    .sum(id => if tenants[id] == farm { valley.strips[id].bounds.area() } else { 0 })
+}
+
+// Whether a farm would be content to give one parcel and get another.
+fn model_accepts(game: Game, farm: FarmId, given: [StripId], got: [StripId]) -> Bool {
+  (valley, tenants) = (game.leases.valley, game.leases.tenants)
+  kept = valley.strip_ids().filter(id => tenants[id] == farm and not given.has(id))
+  if not got.any(a => kept.any(b => valley.strips[a].bounds.adjoins(valley.strips[b].bounds))) {
+    return false
+  }
+
+  (start, now) = (model_area(valley, game.dealt.tenants, farm), model_area(valley, tenants, farm))
+  after = (kept + got).sum(id => valley.strips[id].bounds.area())
+  (after - start).abs() * 10 <= start or (after - start).abs() <= (now - start).abs()
+}
+
+// Debts are paid off in turn, each as far as it goes.
+fn model_rents(changes: [Effect], share: Int) -> List<Rent> {
+  left_over = changes.sum(change => change.margin) - share * changes.size
+  var due = List.filled_by(changes.size, i => share + Int(i < left_over) - changes[i].margin)
+  var owed = List<Rent>()
+  while due.find_where(it => it < 0) is some(payer)
+      and due.find_where(it => it > 0) is some(payee) {
+    amount = min(-due[payer], due[payee])
+    owed.push(Rent { payer: changes[payer].farm, payee: changes[payee].farm, amount })
+    due[payer] += amount
+    due[payee] -= amount
+  }
+
+  owed
+}
+
+// Each parcel goes to the tenant of the next. Returns the share, and the terms.
+fn model_swap(game: Game, parcels: [List<StripId>]) -> (Int, Terms)? {
+  farms = parcels.map(parcel => game.leases.tenants[parcel[0]])
+  var moves = List<Move>()
+  for i, parcel in parcels {
+    for strip in parcel {
+      moves.push(give(strip, farms[i], farms[(i + 1) % farms.size]))
+    }
+  }
+
+  moves.sort_by(move => move.strip)
+  changes = forecast.effects(Terms { moves }, game) catch _ { return none }
+  share = changes.sum(change => change.margin) / farms.size
+  if share >= 10 { (share, Terms { moves, rents: model_rents(changes, share) }) } else { none }
+}
+
+fn model_ranking(game: Game) -> List<Terms> {
+  tenants = game.leases.tenants
+  played = game.leases.valley.strip_ids().filter(id => game.players[tenants[id]] is not none)
+  parcels = game.leases.valley.strip_ids().map(id => model_parcel(game, id))
+  var accepted = Set<(StripId, StripId)>()
+  for given in played {
+    for got in played.filter(id => tenants[id] != tenants[given]) {
+      if model_accepts(game, tenants[given], parcels[given], parcels[got]) {
+        accepted.add((given, got))
+      }
+    }
+  }
+
+  var rings = List<List<StripId>>()
+  for (b, a) in accepted {
+    if a < b and accepted.has((a, b)) { rings.push([a, b]) }
+    for c in played {
+      if a < min(b, c) and accepted.has((c, b)) and accepted.has((a, c)) { rings.push([a, b, c]) }
+    }
+  }
+
+  rings
+    .filter_map(ring => model_swap(game, ring.map(id => copy parcels[id])))
+    .sorted_by(((share, terms)) => {
+      (-share, terms.parties().size, terms.moves.map(move => (move.strip, move.to)))
+    })
+    .map(((_, terms)) => copy terms)
+}
+
+fn model_choice(take ranking: List<Terms>, wanted: Wanted) -> List<Terms> {
+  if wanted.farm is some(farm) { ranking.retain(terms => terms.parties().has(farm)) }
+  ranking.retain(terms => not terms.moves.any(move => wanted.keep.has(move.strip)))
+  if wanted.together {
+    var taken = List<FarmId>(), round = List<Terms>()
+    for terms in ranking {
+      if terms.parties().any(farm => taken.has(farm)) { continue }
+      taken.extend(terms.parties())
+      round.push(terms)
+    }
+
+    ranking = round
+  }
+
+  ranking.truncate(wanted.limit)
+  ranking
+}
+
+// A game in which strips have been let at random, so that farms have uneven sizes and odd shapes.
+// Its last farm may be vacant.
+fn game_under_way(farms: Int, seed: Int) -> Game {
+  var rng = random.new(seed)
+  var game = new_game(farms, seed, players: farms - Int(rng.below(4) == 0))
+  for _ in 0..rng.below(40) {
+    strip = rng.below(game.leases.tenants.size)
+    (from, to) = (game.leases.tenants[strip], rng.below(farms))
+    rent = Rent { payer: to, payee: from, amount: 1 + rng.below(500) }
+    game = Terms { moves: [give(strip, from, to)], rents: [rent] }.applied_to(game) catch _ {
+      continue
+    }
+  }
+
+  game
+}
+
+type FewFarms = Int where 2 <= it <= 5
+
+test "suggestions agree with the model" (farms: FewFarms, seed: Int) {
+  set_time_limit(120s)
+  game = game_under_way(farms, seed)
+  ranking = model_ranking(game)
+  expect ranked_candidates(Market(game))
+      .map(found => Terms { moves: found.moves, rents: shares.even_out(found.gains) })
+    == ranking
+
+  var rng = random.new(seed)
+  for together in [false, true] {
+    wanted = Wanted {
+      farm: if rng.below(2) == 0 { rng.below(farms) } else { none },
+      keep: List.filled_by(rng.below(10), _ => rng.below(game.leases.tenants.size)),
+      together,
+      limit: 1 + rng.below(20),
+    }
+
+    expect suggest(game, wanted).map(found => copy found.terms) == model_choice(ranking, wanted)
+  }
+}
+
+test "a round can be agreed in any order, and gives each farm what it was shown" (seed: Int) {
+  set_time_limit(120s)
+  var game = game_under_way(farms: 8, seed), rng = random.new(seed)
+  var round = suggest(game, Wanted { together: true })
+  var expected = forecast.outlook(game).map(account => account.margin)
+  rng.shuffle(edit round)
+  for suggestion in round {
+    game = suggestion.terms.applied_to(game)
+    for change in suggestion.changes { expected[change.farm] += change.margin }
+  }
+
+  expect forecast.outlook(game).map(account => account.margin) == expected
 }
