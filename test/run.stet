@@ -1,5 +1,6 @@
 // Plays the largest game on the built server, with real sockets and files: 30 farms, which swap all
-// 450 strips at once in each of 100 seasons. PROGRAM is the server's path, and URL its address.
+// 450 strips at once in each of 100 seasons. It first times the suggestions for that game. PROGRAM
+// is the server's path, and URL its address.
 import exec
 import json { Json }
 import settings
@@ -18,6 +19,8 @@ data Move { strip: Int, from: Int, to: Int }
 data Rent { payer: Int, payee: Int, amount: Int }
 data Terms is Json { moves: List<Move>, rents: List<Rent> }
 data Swap is Json { id: Text }
+data Suggestion { terms: Terms }
+data Suggestions is Json { suggestions: List<Suggestion> }
 data Account { rent: Int, margin: Int }
 data Report is Json { farms: List<Account> }
 data Standing { margin: Int }
@@ -53,6 +56,13 @@ fn pass_everything_on(game_id: Str, players: [web.Client]) {
   }
 }
 
+fn time_suggestions(game_id: Str, player: web.Client) {
+  started = Clock.monotonic()
+  found = player.get_json<Suggestions>("/games/{game_id}/suggestions?limit=200")
+  if Clock.monotonic() - started > 2s { panic("suggestions took over two seconds") }
+  if found.suggestions.size != 200 { panic("suggestions are missing") }
+}
+
 fn main() {
   var server = start()
   agent = sign_up("agent")
@@ -63,6 +73,8 @@ fn main() {
     invited = json.object().put("invitation", game.invitation).finish()
     _ = player.post_json<Game>("/games/{game.id}/players", invited)
   }
+
+  time_suggestions(game.id, players[0])
 
   var total_margin = 0
   for season in 1..=season_count {
