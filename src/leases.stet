@@ -71,7 +71,6 @@ pub fn Leases.held_by(self, farm: FarmId) -> List<StripId> {
 
 // One strip's lease passing from one farm to another.
 pub data Move is Json { strip: StripId, from: FarmId, to: FarmId }
-pub Move is Ordered
 
 // Whether the strip is the giver's to give, and the taker exists.
 pub fn Leases.allows(self, move: Move) -> Bool {

@@ -47,7 +47,10 @@ fn Candidate.new(market: Market, ring: [ParcelId]) -> Candidate {
     gains.push(Gain { farm, crowns: market.gains[given][got] })
   }
 
-  Candidate { moves: moves.sorted(), gains: gains.sorted_by(gain => gain.farm) }
+  Candidate {
+    moves: moves.sorted_by(move => move.strip),
+    gains: gains.sorted_by(gain => gain.farm),
+  }
 }
 
 fn Candidate.share(self) -> Int { shares.share_of(@gains) }
@@ -65,7 +68,10 @@ fn ranked_candidates(market: Market) -> List<Candidate> {
     if candidate.share() >= least_share { found.push(candidate) }
   })
 
-  found.sort_by(candidate => (-candidate.share(), candidate.gains.size, candidate.moves[..]))
+  found.sort_by(candidate => {
+    (-candidate.share(), candidate.gains.size, candidate.moves.map(move => (move.strip, move.to)))
+  })
+
   found
 }
 
