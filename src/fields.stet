@@ -29,6 +29,13 @@ pub fn survey(leases: Leases) -> List<Field> {
 
   var found = List<Field>()
   for farm in 0..leases.valley.farm_count() {
+    invariant every strip: StripId {
+      found.sum(field => field.strips.count_of(strip))
+        == Int(strip < leases.tenants.size and leases.tenants[strip] < farm)
+    }
+
+    invariant every field in found { is_held(leases, field) }
+
     found.append(survey_farm(leases.valley, farm, leases.held_by(farm)))
   }
 
@@ -47,7 +54,11 @@ pub fn survey_farm(valley: Valley, tenant: FarmId, held: [StripId]) -> List<Fiel
     result.sum(field => field.strips.count_of(strip)) == held.count_of(strip)
   }
 
-  claim every field in result { field.tenant == tenant and field.strips.size > 0 }
+  claim every field in result {
+    field.tenant == tenant
+      and field.strips.size > 0
+      and every strip in field.strips { held.has(strip) }
+  }
 
   join_strips(valley, held).map(strips => {
     plots = strips.map(strip => valley.strips[strip].bounds)
@@ -69,7 +80,9 @@ fn join_strips(valley: Valley, held: [StripId]) -> List<List<StripId>> {
     result.sum(group => group.count_of(strip)) == held.count_of(strip)
   }
 
-  claim every group in result { group.size > 0 }
+  claim every group in result {
+    group.size > 0 and every strip in group { held.has(strip) }
+  }
 
   var joined = graph.UnionFind()
   for at, strip in held {
@@ -84,7 +97,9 @@ fn join_strips(valley: Valley, held: [StripId]) -> List<List<StripId>> {
       groups.values().sum(group => group.count_of(strip)) == held[..at].count_of(strip)
     }
 
-    invariant every _, group in groups { group.size > 0 }
+    invariant every _, group in groups {
+      group.size > 0 and every strip in group { held.has(strip) }
+    }
 
     groups.get_or_insert(label, []).push(held[at])
   }
