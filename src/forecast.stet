@@ -23,6 +23,15 @@ pub data Effect is Json {
 
 // Fails with a `swap.Refusal` if the terms can't be carried out.
 pub fn effects(terms: Terms, game: Game) -> List<Effect> {
+  claim succeeds == terms.are_possible(game)
+  claim if succeeds { result.map(effect => effect.farm) == terms.parties() }
+  claim if succeeds {
+    every effect in result {
+      outlook(terms.applied_to(game))[effect.farm].margin
+        == outlook(game)[effect.farm].margin + effect.margin
+    }
+  }
+
   (after, before) = (outlook(terms.applied_to(game)), outlook(game))
   terms.parties().map(farm => {
     (was, now) = (before[farm], after[farm])

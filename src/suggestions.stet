@@ -25,6 +25,20 @@ pub data Suggestion is Json { terms: Terms, changes: List<Effect> }
 
 // The best swaps that are wanted, best first. Fails with a `Refusal`.
 pub fn suggest(game: Game, wanted: Wanted) -> List<Suggestion> {
+  claim if succeeds {
+    every found in result {
+      found.terms.are_possible(game)
+        and found.changes == forecast.effects(found.terms, game)
+        and are_fair(found.changes)
+    }
+  }
+
+  claim if succeeds and wanted.together {
+    every i in 0..result.size {
+      every j in 0..i { result[i].terms.is_apart_from(result[j].terms) }
+    }
+  }
+
   if game.is_over() { fail Refusal.game_over }
   if wanted.farm is some(farm) and farm >= game.players.size { fail Refusal.no_such_farm(farm) }
   for strip in wanted.keep {
@@ -32,6 +46,13 @@ pub fn suggest(game: Game, wanted: Wanted) -> List<Suggestion> {
   }
 
   choose(ranked_candidates(Market(game)), wanted).map(candidate => Suggestion(candidate, game))
+}
+
+// Each margin rises by the share, which is at least 10 crowns, or by one crown more.
+spec fn are_fair(changes: [Effect]) -> Bool {
+  if changes.size < 2 { return false }
+  share = changes.sum(change => change.margin) / changes.size
+  share >= 10 and every change in changes { share <= change.margin <= share + 1 }
 }
 
 // A swap that the search has found, with its moves in the order of their strips.
@@ -62,6 +83,8 @@ fn Candidate.shares_farm_with(self, other: Candidate) -> Bool {
 }
 
 fn ranked_candidates(market: Market) -> List<Candidate> {
+  claim every candidate in result { candidate.share() >= least_share }
+
   var found = List<Candidate>()
   for_each_ring(market, ring => {
     candidate = Candidate(market, ring)
@@ -92,6 +115,13 @@ fn for_each_ring(market: Market, visit: fn([ParcelId])) {
 }
 
 fn choose(ranked: [Candidate], wanted: Wanted) -> List<Candidate> {
+  claim every candidate in result { ranked.has(candidate) }
+  claim if wanted.together {
+    every i in 0..result.size {
+      every j in 0..i { not result[j].shares_farm_with(result[i]) }
+    }
+  }
+
   kept = Set.of(wanted.keep)
   var chosen = List<Candidate>()
   for candidate in ranked {
@@ -107,9 +137,15 @@ fn choose(ranked: [Candidate], wanted: Wanted) -> List<Candidate> {
 
 // The search takes shortcuts, so what it finds is checked against the game's own forecast.
 fn Suggestion.new(candidate: Candidate, game: Game) -> Suggestion {
+  proved require candidate.share() >= least_share
+  claim result.terms.are_possible(game) and result.changes == forecast.effects(result.terms, game)
+  claim are_fair(result.changes)
+  claim every farm: FarmId { result.terms.names(farm) == candidate.includes(farm) }
+
   terms = Terms { moves: candidate.moves, rents: shares.even_out(candidate.gains) }
   changes = forecast.effects(terms, game) catch _ { panic("the search finds only possible swaps") }
-  if changes.map(change => change.margin) != shares.fair_rises(candidate.gains) {
+  if changes.map(change => change.farm) != candidate.gains.map(gain => gain.farm)
+      or changes.map(change => change.margin) != shares.fair_rises(candidate.gains) {
     panic("the search prices a swap as its forecast does")
   }
 

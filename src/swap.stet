@@ -35,6 +35,11 @@ pub spec fn Terms.names(self, farm: FarmId) -> Bool {
     or @rents.any(rent => rent.payer == farm or rent.payee == farm)
 }
 
+// No farm is a party to both.
+pub spec fn Terms.is_apart_from(self, other: Terms) -> Bool {
+  every farm: FarmId { not (@names(farm) and other.names(farm)) }
+}
+
 pub fn Terms.shares_strip_with(self, other: Terms) -> Bool {
   strips = Set.of(@moves.map(move => move.strip))
   other.moves.any(move => strips.has(move.strip))
