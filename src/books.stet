@@ -129,6 +129,12 @@ pub fn farm_accounts(leases: Leases, rent_roll: RentRoll, weather: Weather) -> L
   }
 
   claim charge_each_strip_once(result, leases)
+  claim every farm, account in result {
+    identical(
+      account,
+      farm_account(leases.valley, farm, leases.held_by(farm), rent_roll.net[farm], weather),
+    )
+  }
 
   leases.valley.farm_ids().map(farm => {
     farm_account(leases.valley, farm, leases.held_by(farm), rent_roll.net[farm], weather)

@@ -4,6 +4,7 @@ import ./forecast { Effect }
 import ./game { Game }
 import ./leases { Move }
 import ./paging { PageSize }
+import ./rounds
 import ./shares { Gain, Gains }
 import ./swap { Refusal, Terms }
 import ./trades { Market, ParcelId }
@@ -33,11 +34,7 @@ pub fn suggest(game: Game, wanted: Wanted) -> List<Suggestion> {
     }
   }
 
-  claim if succeeds and wanted.together {
-    every i in 0..result.size {
-      every j in 0..i { result[i].terms.is_apart_from(result[j].terms) }
-    }
-  }
+  claim if succeeds and wanted.together { rounds.is_round(result.map(found => found.terms), game) }
 
   if game.is_over() { fail Refusal.game_over }
   if wanted.farm is some(farm) and farm >= game.players.size { fail Refusal.no_such_farm(farm) }
