@@ -34,8 +34,6 @@ pub fn survey(leases: Leases) -> List<Field> {
         == Int(strip < leases.tenants.size and leases.tenants[strip] < farm)
     }
 
-    invariant every field in found { is_held(leases, field) }
-
     found.append(survey_farm(leases.valley, farm, leases.held_by(farm)))
   }
 

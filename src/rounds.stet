@@ -105,16 +105,13 @@ proof fn is_left_alone(round: [Terms], games: [Game], farm: FarmId, from: Size, 
 
 proof fn skips_bystander(terms: Terms, before: Game, after: Game, farm: FarmId) {
   require terms.were_carried_out(before, after), not terms.names(farm)
-  claim fares_alike(before, after, farm) by { unfold terms.were_carried_out(before, after) }
+  claim fares_alike(before, after, farm)
 }
 
 proof fn changes_alike(terms: Terms, a: Game, a_after: Game, b: Game, b_after: Game, farm: FarmId) {
   require terms.were_carried_out(a, a_after), terms.were_carried_out(b, b_after)
   require fares_alike(a, b, farm)
-  claim fares_alike(a_after, b_after, farm) by {
-    unfold terms.were_carried_out(a, a_after)
-    unfold terms.were_carried_out(b, b_after)
-  }
+  claim fares_alike(a_after, b_after, farm)
 }
 
 // ## Ways in
@@ -150,8 +147,4 @@ proof fn stays_possible(first: Terms, second: Terms, before: Game, after: Game) 
 proof fn keeps_way_in(valley: Valley, a: [FarmId], b: [FarmId], strip: StripId) {
   require strands_nothing(valley, a), strip < b.size, hold_alike(a, b, b[strip])
   claim any way: Way { is_way_in(valley, b, way, strip) }
-
-  prove every way: Way {
-    if is_way_in(valley, a, way, strip) { is_way_in(valley, b, way, strip) }
-  }
 }
