@@ -38,4 +38,4 @@ None.
 - A farm is left out of suggestions from the moment that its player's account is deleted.
 - Suggestions take no account of the quotas, so a party with a proposal to spare has to propose one.
 - If two suggestions tie, and one's moves are the start of the other's, the shorter comes first.
-- A request for suggestions is refused first for an outsider, then for a value that can't be read (such as a negative or blank `farm`), then for a game that's over, and then for a farm or a strip that doesn't exist. A blank `keep` keeps nothing.
+- A request for suggestions is refused first for an outsider, then for a value that can't be read (such as a negative or blank `farm`), then for a game that's over, and then for a farm or a strip that doesn't exist. A blank `keep` keeps nothing, and `together` also takes spellings such as `1` and `on`.
