@@ -33,9 +33,7 @@ pub fn even_out(gains: Gains) -> List<Rent> {
     gains.any(gain => gain.farm == rent.payer) and gains.any(gain => gain.farm == rent.payee)
   }
 
-  claim every a in result {
-    every b in result { a.payer != b.payee }
-  }
+  claim go_one_way(result)
 
   rises = fair_rises(gains)
   var owed = List<Rent>()
@@ -54,6 +52,13 @@ pub fn even_out(gains: Gains) -> List<Rent> {
   }
 
   owed
+}
+
+// No farm both pays and receives.
+pub spec fn go_one_way(owed: [Rent]) -> Bool {
+  every a in owed {
+    every b in owed { a.payer != b.payee }
+  }
 }
 
 // `owed` has the rents of the first pairs of farms, where payer i and payee j are pair 3i + j.

@@ -31,6 +31,7 @@ pub fn suggest(game: Game, wanted: Wanted) -> List<Suggestion> {
       found.terms.are_possible(game)
         and found.changes == forecast.effects(found.terms, game)
         and are_fair(found.changes)
+        and shares.go_one_way(found.terms.rents)
     }
   }
 
@@ -136,7 +137,7 @@ fn choose(ranked: [Candidate], wanted: Wanted) -> List<Candidate> {
 fn Suggestion.new(candidate: Candidate, game: Game) -> Suggestion {
   proved require candidate.share() >= least_share
   claim result.terms.are_possible(game) and result.changes == forecast.effects(result.terms, game)
-  claim are_fair(result.changes)
+  claim are_fair(result.changes) and shares.go_one_way(result.terms.rents)
   claim every farm: FarmId { result.terms.names(farm) == candidate.includes(farm) }
 
   terms = Terms { moves: candidate.moves, rents: shares.even_out(candidate.gains) }
