@@ -1,11 +1,11 @@
 # Notes
 
 ## Open questions about the spec
-None.
+- Is it all right that consent to a swap whose rent has changed has to send the `rents` that it's for? The ticket on changing the rent doesn't mention consent. But a proposer could raise the rent between a neighbor's reading the swap and consenting to it, which would break rule 2. So a bare consent to such a swap gets 409 `rents_changed`, even if the rent went down, and a client that only sends bare consents can't agree it. They work as before for any other swap.
 
 ## Rules that must always hold
 1. A swap happens in full or doesn't happen at all.
-2. My strips and my rent never change without my consent, and nobody can consent for me.
+2. My strips and my rent never change without my consent, and nobody can consent for me. A consent counts only for the rents that it was given to.
 3. No exchange leaves a strip without a way in for its tenant.
 4. Every strip has exactly one tenant in each season.
 5. Whatever rent one farm pays, another receives.
@@ -15,6 +15,8 @@ None.
 9. From the moment that an account is deleted, no swap is agreed on its consent, and its invitations let nobody in.
 10. As the game stands, every suggestion is a possible swap, and raises each of its farms' fair-weather margins by the share, or by one crown more.
 11. Swaps suggested together can all be agreed, in any order, and each farm gains just what it was shown.
+12. Only the farm that proposed a swap can change its rent, and nobody can change its moves or its parties.
+13. Once a swap is agreed, declined or lapsed, its terms never change.
 
 ## Other rules
 - Anyone who signs up may be an agent. The quotas are for each account, so they don't stop a stranger from filling the server.
@@ -27,7 +29,11 @@ None.
 - A game needn't be full. A vacant farm is worked and reported as usual, and a swap that names it waits for its player.
 - An agreed swap counts for the whole of the season that's under way.
 - An open swap lapses when the season ends, when another swap moves one of its strips, or when a party deletes their account.
-- If another swap has taken away a way in that an open one needs, consent to it is refused, but it stays open.
+- If another swap has taken away a way in that an open one needs, consent to it and a change of its rent are refused, but it stays open.
+- A change of rent drops every consent but the proposer's. They don't come back if the old rent does.
+- Two lists of rents are the same only if they have the same rents in the same order. Sending a swap's own rents again isn't a change, and drops no consent.
+- A change of rent is refused first for who sent it, then for a swap that isn't open, then for its body, then as a proposal's terms would be, and last for its parties. A proposer that would leave itself out gets `parties_changed`, and not `not_a_party`.
+- A consent's body is ignored unless it's a JSON object with `rents`, and so are that object's other fields.
 - A yard isn't a way in, and can't be swapped. Driving within a field is free.
 - Harvests, sales and costs are rounded down, field by field.
 - A margin may be negative. Nobody goes bankrupt.
