@@ -190,6 +190,14 @@ fn Match.consent(self, farm: Size, offer: Str) -> Reply {
   @players[farm].post("{offer}/consent", "")
 }
 
+fn pay(payer: Size, payee: Size, amount: Int) -> Rent { Rent { payer, payee, amount } }
+
+fn rents_body(owed: List<Rent>) -> Text { json.object().put("rents", owed).finish() }
+
+fn Match.consent_at(self, farm: Size, offer: Str, owed: List<Rent>) -> Reply {
+  @players[farm].post("{offer}/consent", rents_body(owed))
+}
+
 fn Match.status(self, offer: Str) -> Text { @agent.get(offer).text_at("status") }
 
 fn moved(take tenants: List<Size>, moves: [Move]) -> List<Size> {
@@ -245,6 +253,27 @@ test "no strip moves until the last party consents" with scenarios {
     expect game.tenants() == moved(before, terms.moves)
     expect game.agent.get("{game.path}/swaps").int_at("items.size") == 0
     expect game.agent.get("{game.path}/swaps?status=agreed").int_at("items.size") == 1
+  })
+}
+
+test "a consent may name the rents that it's for, and the rest of its body is ignored"
+    with scenarios {
+  with_server(() => {
+    game = Match("dale")
+    (offer, player) = (game.offer(0, game.ring()), game.players[1])
+    refused = game.consent_at(1, offer, [pay(0, 2, 41)])
+    expect refused.status() == 409 and refused.text_at("error") == "rents_changed"
+    for body in [`{"rents":null}`, `{"rents":40}`, `{"rents":[{"payer":0,"payee":2,"amount":0}]}`] {
+      expect player.post("{offer}/consent", body).status() == 400
+    }
+
+    shown = player.get(offer)
+    expect shown.json_at("consents") == "[0]"
+    for body in ["", "yes", "null", `[]`, `{}`, `{"note":"gladly"}`, shown.body] {
+      expect player.post("{offer}/consent", body).json_at("consents") == "[0,1]"
+    }
+
+    expect game.consent_at(2, offer, [pay(0, 2, 40)]).text_at("status") == "agreed"
   })
 }
 

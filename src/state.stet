@@ -10,7 +10,7 @@ import ./books { Weather }
 import ./game { Game }
 import ./rents
 import ./season { Report }
-import ./swap { Refusal, Status, Swap, Terms }
+import ./swap { Refusal, Rents, Status, Swap, Terms }
 import ./valley { FarmId }
 
 pub data GameIndexes { agent: store.Index<Text>, member: store.Index<Text> }
@@ -88,6 +88,7 @@ pub fn State.add_consent(
   key: (Text, Text),
   swap: Swap,
   farm: FarmId,
+  seen: Rents?,
   game: Game,
   accounts: Members,
 ) -> Swap {
@@ -125,7 +126,7 @@ pub fn State.add_consent(
 
   (game_id, id) = key
   var answered = swap, swapped = game
-  answered.consent(farm, edit swapped)
+  answered.consent(farm, edit swapped, seen)
 
   // The swap is still open only because its game hasn't yet been cleared of that account.
   if has_lost_a_party(swap.terms, game, accounts) { fail Refusal.not_open(:lapsed) }

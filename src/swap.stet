@@ -56,6 +56,7 @@ pub type Refusal =
   | no_way_in(List<StripId>)
   | not_a_party
   | not_open(Status)
+  | rents_changed
 
 // The game as it would be if these terms were carried out. Fails with a `Refusal` if they can't be.
 pub fn Terms.applied_to(self, game: Game) -> Game {
@@ -139,14 +140,20 @@ pub fn Swap.propose(proposer: FarmId, take terms: Terms, game: Game) -> Swap {
   Swap { proposer, terms, consents: [proposer] }
 }
 
-// Adds a party's consent, and carries the swap out if that was the last one needed.
-pub fn Swap.consent(edit self, farm: FarmId, edit game: Game) {
+// Adds a party's consent, and carries the swap out if that was the last one needed. `seen` is the
+// rents that it's consenting to, if it has said.
+pub fn Swap.consent(edit self, farm: FarmId, edit game: Game, seen: Rents? = none) {
   claim @terms == old @terms
   claim if fails { identical(self, old self) }
   claim every other in @consents { other == farm or (old @consents).has(other) }
 
-  // A party can consent to any open swap that's still possible, and no consent is lost.
-  claim succeeds == (old @status is :open and @terms.names(farm) and @terms.are_possible(old game))
+  // A party can consent to the rents of any open swap that's still possible, and no consent is
+  // lost.
+  claim succeeds
+    == (old @status is :open
+      and @terms.names(farm)
+      and @terms.are_possible(old game)
+      and (seen is none or seen == @terms.rents))
   claim if succeeds {
     @consents.has(farm) and every other in old @consents { @consents.has(other) }
   }
@@ -180,6 +187,7 @@ pub fn Swap.consent(edit self, farm: FarmId, edit game: Game) {
   }
 
   @check_may_answer(farm)
+  if seen is some(named) and named != @terms.rents { fail Refusal.rents_changed }
 
   // Another swap may have taken away a way in since this one was proposed.
   swapped = @terms.applied_to(game)

@@ -30,6 +30,16 @@ test "a farm that only pays or receives rent has to consent too" {
   expect offer.status is :agreed
 }
 
+test "a consent that names rents counts only if they're the swap's" {
+  var game = small_game(), offer = Swap.propose(0, ring(), small_game())
+  other: Rents = each([], [pay(0, 2, 41)], [pay(2, 0, 40)], [pay(0, 2, 40), pay(1, 2, 1)])
+  expect offer.consent(1, edit game, seen: other) fails :rents_changed
+  expect offer.consents == [0]
+
+  offer.consent(1, edit game, seen: ring().rents)
+  expect offer.consents == [0, 1]
+}
+
 test "a party can back out after consenting" {
   var game = small_game(), offer = Swap.propose(0, ring(), small_game())
   offer.consent(1, edit game)

@@ -13,7 +13,7 @@ import ./paging { Page, PageSize }
 import ./rents { Rent }
 import ./state { database }
 import ./suggestions { Suggestion }
-import ./swap { Refusal, Status, Swap, Terms }
+import ./swap { Refusal, Rents, Status, Swap, Terms }
 import ./valley { FarmId, StripId }
 
 pub fn add_routes(edit router: http.Router<Text>) {
@@ -59,17 +59,40 @@ fn show(caller: SignedIn<Text>, request: Request, id: Str, swap_id: Str) -> Swap
   })
 }
 
-fn consent(caller: SignedIn<Text>, request: Request, id: Str, swap_id: Str) -> Response {
+fn consent(
+  caller: SignedIn<Text>,
+  request: Request,
+  id: Str,
+  swap_id: Str,
+  body: http.Body,
+) -> Response {
   database.write(request, caller, (state, tx) => {
     viewer = access.writer_for(state, tx, id)
     farm = viewer.own_farm()
     offer = viewer.swap(state, swap_id)
-    swap = state.add_consent((id, swap_id), offer, farm, viewer.game, tx.members) catch refusal {
+    seen = named_rents(body)
+    swap = state.add_consent(
+      (id, swap_id),
+      offer,
+      farm,
+      seen,
+      viewer.game,
+      tx.members,
+    ) catch refusal {
       fail explain(refusal)
     }
 
     http.json_of(200, swap_view(swap_id, swap))
   })
+}
+
+// A consent needs no body, so one that has no `rents` is ignored, whatever it is.
+fn named_rents(body: http.Body) -> Rents? {
+  sent = json.parse(body.bytes) catch _ { return none }
+  named = try sent.root().get("rents")
+  named.decode<Rents>() catch _ {
+    fail error.bad_request("`rents` has to be a list of rents, as the swap shows them.")
+  }
 }
 
 fn decline(caller: SignedIn<Text>, request: Request, id: Str, swap_id: Str) -> Response {
@@ -176,6 +199,10 @@ fn explain(refusal: Refusal) -> error.Error {
     }
     :not_a_party => error.forbidden("Your farm isn't in this swap.", code: "not_a_party")
     :not_open(status) => error.conflict("This swap is already {status}.", code: "not_open")
+    :rents_changed => error.conflict(
+      "Read the swap again, and send its `rents` with your consent.",
+      code: "rents_changed",
+    )
   }
 }
 
