@@ -40,6 +40,13 @@ pub spec fn Terms.is_apart_from(self, other: Terms) -> Bool {
   every farm: FarmId { not (@names(farm) and other.names(farm)) }
 }
 
+pub fn Terms.has_same_parties(self, other: Terms) -> Bool {
+  claim result == every farm: FarmId { @names(farm) == other.names(farm) }
+
+  (ours, theirs) = (@parties(), other.parties())
+  ours.all(farm => theirs.has(farm)) and theirs.all(farm => ours.has(farm))
+}
+
 pub fn Terms.shares_strip_with(self, other: Terms) -> Bool {
   strips = Set.of(@moves.map(move => move.strip))
   other.moves.any(move => strips.has(move.strip))
@@ -57,6 +64,8 @@ pub type Refusal =
   | not_a_party
   | not_open(Status)
   | rents_changed
+  | not_proposer
+  | parties_changed
 
 // The game as it would be if these terms were carried out. Fails with a `Refusal` if they can't be.
 pub fn Terms.applied_to(self, game: Game) -> Game {
@@ -119,6 +128,7 @@ pub type Swap {
   pub readonly terms: Terms,
   pub readonly consents: List<FarmId> = [],
   pub readonly status: Status = :open,
+  pub readonly has_changed_rents: Bool = false,
 }
   // allow(slow-guard): there's at most one consent for each farm.
   claim if @status is :agreed {
@@ -141,9 +151,10 @@ pub fn Swap.propose(proposer: FarmId, take terms: Terms, game: Game) -> Swap {
 }
 
 // Adds a party's consent, and carries the swap out if that was the last one needed. `seen` is the
-// rents that it's consenting to, if it has said.
+// rents that it's consenting to. Those can go unsaid only if the swap has never had any others.
 pub fn Swap.consent(edit self, farm: FarmId, edit game: Game, seen: Rents? = none) {
-  claim @terms == old @terms
+  claim @terms == old @terms and @proposer == old @proposer
+  claim @has_changed_rents == old @has_changed_rents
   claim if fails { identical(self, old self) }
   claim every other in @consents { other == farm or (old @consents).has(other) }
 
@@ -153,7 +164,7 @@ pub fn Swap.consent(edit self, farm: FarmId, edit game: Game, seen: Rents? = non
     == (old @status is :open
       and @terms.names(farm)
       and @terms.are_possible(old game)
-      and (seen is none or seen == @terms.rents))
+      and (seen == @terms.rents or (seen is none and not @has_changed_rents)))
   claim if succeeds {
     @consents.has(farm) and every other in old @consents { @consents.has(other) }
   }
@@ -187,7 +198,13 @@ pub fn Swap.consent(edit self, farm: FarmId, edit game: Game, seen: Rents? = non
   }
 
   @check_may_answer(farm)
-  if seen is some(named) and named != @terms.rents { fail Refusal.rents_changed }
+  is_for_these_rents = if seen is some(named) {
+    named == @terms.rents
+  } else {
+    not @has_changed_rents
+  }
+
+  if not is_for_these_rents { fail Refusal.rents_changed }
 
   // Another swap may have taken away a way in since this one was proposed.
   swapped = @terms.applied_to(game)
@@ -196,6 +213,37 @@ pub fn Swap.consent(edit self, farm: FarmId, edit game: Game, seen: Rents? = non
     @status = :agreed
     game = swapped
   }
+}
+
+// Replaces the rents. The proposer consents to the new ones, and the others have to do so afresh.
+pub fn Swap.change_rents(edit self, farm: FarmId, new_rents: Rents, game: Game) {
+  claim succeeds
+    == (farm == old @proposer
+      and old @status is :open
+      and Terms { ..old @terms, rents: new_rents }.are_possible(game)
+      and Terms { ..old @terms, rents: new_rents }.has_same_parties(old @terms))
+  claim @proposer == old @proposer and @status == old @status and @terms.moves == (old @terms).moves
+  claim if succeeds and new_rents != (old @terms).rents {
+    @terms.rents == new_rents and @consents == [farm] and @has_changed_rents
+  } else {
+    identical(self, old self)
+  }
+
+  @check_may_change_rents(farm)
+  terms = Terms { ..@terms, rents: new_rents }
+  _ = terms.applied_to(game)
+  if not terms.has_same_parties(@terms) { fail Refusal.parties_changed }
+
+  // A request that's sent twice mustn't drop the consents that were given in between.
+  if new_rents == @terms.rents { return }
+  @terms = terms
+  @consents = [farm]
+  @has_changed_rents = true
+}
+
+pub fn Swap.check_may_change_rents(self, farm: FarmId) {
+  if farm != @proposer { fail Refusal.not_proposer }
+  if @status is not :open { fail Refusal.not_open(@status) }
 }
 
 // Any party may call off an open swap, even one that has consented to it.

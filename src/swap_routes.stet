@@ -203,6 +203,14 @@ fn explain(refusal: Refusal) -> error.Error {
       "Read the swap again, and send its `rents` with your consent.",
       code: "rents_changed",
     )
+    :not_proposer => error.forbidden(
+      "Only the farm that proposed a swap can change its rent.",
+      code: "not_proposer",
+    )
+    :parties_changed => error.bad_request(
+      "The rents can't change which farms are in a swap.",
+      code: "parties_changed",
+    )
   }
 }
 
