@@ -164,24 +164,49 @@ fn in_full(before: State, after: State) -> Bool {
   })
 }
 
+// A consent is carried over only while the terms stay the same.
 fn own_consent(before: State, after: State, user_id: Str) -> Bool {
   after.swaps.all_changes(before.swaps, ((id, _), old_row, new_row) => {
-    stored = new_row else return true
-    earlier: List<FarmId> = if old_row is some(was) { contents(was).consents } else { [] }
-    contents(stored).consents.all(farm => {
-      earlier.has(farm)
-        or (before.game(id) is some(game)
-          and farm < game.players.size
-          and game.players[farm] == user_id)
-    })
+    now = contents(new_row else return true)
+    earlier: List<FarmId> = if old_row is some(was) and contents(was).terms == now.terms {
+      contents(was).consents
+    } else {
+      []
+    }
+
+    now.consents.all(farm => earlier.has(farm) or plays(before, id, farm, user_id))
   })
+}
+
+fn plays(state: State, game_id: Str, farm: FarmId, user_id: Str) -> Bool {
+  state.game(game_id) is some(game) and farm < game.players.size and game.players[farm] == user_id
 }
 
 fn swaps_bind(before: State, after: State) -> Bool {
   after.swaps.all_changes(before.swaps, ((id, _), old_row, new_row) => {
     was = contents(old_row else return true)
     now = contents(new_row else return not after.games.has(id))
-    was.status is :open and now.terms == was.terms
+    was.status is :open
+      and now.proposer == was.proposer
+      and now.terms.moves == was.terms.moves
+      and (now.terms.rents == was.terms.rents or now.terms.has_same_parties(was.terms))
+  })
+}
+
+fn own_rents(before: State, after: State, user_id: Str) -> Bool {
+  after.swaps.all_changes(before.swaps, ((id, _), old_row, new_row) => {
+    (some(old_stored), some(new_stored)) = (old_row, new_row) else return true
+    (was, now) = (contents(old_stored), contents(new_stored))
+    now.terms.rents == was.terms.rents or plays(before, id, was.proposer, user_id)
+  })
+}
+
+// Otherwise a consent that names no rents could be taken for one to rents that came later.
+fn rent_changes_show(before: State, after: State) -> Bool {
+  after.swaps.all_changes(before.swaps, (_, old_row, new_row) => {
+    (some(old_stored), some(new_stored)) = (old_row, new_row) else return true
+    (was, now) = (contents(old_stored), contents(new_stored))
+    now.has_changed_rents or (not was.has_changed_rents and now.terms.rents == was.terms.rents)
   })
 }
 

@@ -289,13 +289,23 @@ pub State is saved_state.Stored {
     kept_in_full = tx.keeps_rule("an agreed swap is carried out exactly", in_full(before, after))
     proved require kept_in_full
 
+    kept_swaps_bind =
+      tx.keeps_rule("a swap is final, but for its rents while it's open", swaps_bind(before, after))
+    proved require kept_swaps_bind
+
+    kept_own_rents = tx.keeps_rule(
+      "only its proposer changes a swap's rents",
+      own_rents(before, after, tx.user_id),
+    )
+    proved require kept_own_rents
+
     kept_own_consent =
       tx.keeps_rule("only a farm's player consents for it", own_consent(before, after, tx.user_id))
     proved require kept_own_consent
 
-    kept_swaps_bind =
-      tx.keeps_rule("a swap's terms and its outcome are final", swaps_bind(before, after))
-    proved require kept_swaps_bind
+    kept_rent_changes_show =
+      tx.keeps_rule("a swap whose rents have changed says so", rent_changes_show(before, after))
+    proved require kept_rent_changes_show
 
     kept_start = tx.keeps_rule(
       "a game starts afresh, and keeps its deal and its length",

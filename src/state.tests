@@ -69,14 +69,70 @@ test "only a farm's player consents for it" {
   expect broken_rule(with_offer(), "cy", state => state.add_swap("g", "forged", offer())) == rule
 }
 
-test "a swap's terms and its outcome are final" {
-  rule = "a swap's terms and its outcome are final"
-  worse = Swap.propose(0, Terms { moves: [give(3, 0, 2)] }, small_game())
-  expect broken_rule(with_offer(), "cy", state => state.save_swap("g", "s", worse)) == rule
+// Ann's offer, with a rent that one farm pays her.
+fn with_rent_from(payer: FarmId) -> Terms {
+  Terms { ..offer().terms, rents: [Rent { payer, payee: 0, amount: 5 }] }
+}
+
+fn changed_offer() -> Swap {
+  var swap = offer()
+  swap.change_rents(0, with_rent_from(2).rents, small_game())
+  swap
+}
+
+// The rule that `user_id` would break by saving one swap over another.
+fn after_replacing(user_id: Str, was: Swap, now: Swap) -> Text? {
+  var before = with_offer()
+  before.save_swap("g", "s", was)
+  broken_rule(before, user_id, state => state.save_swap("g", "s", now))
+}
+
+test "a consent isn't carried over to other rents" {
+  var game = small_game(), was = Swap.propose(0, with_rent_from(1), small_game())
+  was.consent(1, edit game)
+
+  // Ann would keep Bo's consent to a higher rent.
+  var now = copy was
+  now.change_rents(0, [Rent { payer: 1, payee: 0, amount: 500 }], game)
+  expect after_replacing("ann", was, now) is none
+  now.consent(1, edit game, seen: now.terms.rents)
+  expect after_replacing("ann", was, now) == "only a farm's player consents for it"
+}
+
+test "only its proposer changes a swap's rents" {
+  expect after_replacing("ann", offer(), changed_offer()) is none
+  expect after_replacing(each("bo", "cy", "agent", ""), offer(), changed_offer())
+    == "only its proposer changes a swap's rents"
+}
+
+test "a swap whose rents have changed says so" {
+  rule = "a swap whose rents have changed says so"
+  unmarked = Swap.propose(0, with_rent_from(2), small_game())
+  expect after_replacing("ann", each(offer(), changed_offer()), unmarked) == rule
+}
+
+test "a swap is final, but for its rents while it's open" {
+  rule = "a swap is final, but for its rents while it's open"
+  for (user_id, proposer, terms) in [
+    ("ann", 0, Terms { moves: [give(3, 0, 2)] }),
+    ("cy", 0, Terms { moves: [give(3, 0, 2)] }),
+    ("ann", 0, with_rent_from(1)),
+    ("cy", 2, offer().terms),
+  ] {
+    expect after_replacing(user_id, offer(), Swap.propose(proposer, terms, small_game())) == rule
+  }
+
+  var declined = offer(), lapsed = offer()
+  declined.decline(2)
+  lapsed.lapse()
+  for ended in [declined, lapsed] {
+    expect after_replacing("ann", ended, changed_offer()) == rule
+  }
 
   var agreed = with_offer()
   accept(edit agreed)
   expect broken_rule(agreed, "ann", state => state.save_swap("g", "s", offer())) == rule
+  expect broken_rule(agreed, "ann", state => state.save_swap("g", "s", changed_offer())) == rule
   expect broken_rule(agreed, "ann", state => state.swaps.remove(("g", "s"))) == rule
   expect broken_rule(agreed, "agent", state => state.remove_game("g")) is none
 }
