@@ -4,8 +4,9 @@ import sql
 import tasks
 import server/access_test { Customer }
 import server/request_search
-import server/scenarios { Reply, TestClient, anonymous, as_user, wait }
+import server/scenarios { Reply, TestClient, anonymous, as_user, kill, start, wait }
 import ./books { Weather }
+import ./forecast { Effect }
 import ./geometry { Rect }
 import ./leases { Move }
 import ./rents { Rent }
@@ -569,6 +570,154 @@ test "suggestions are refused for bad options, to outsiders and after the last s
   })
 }
 
+// ## Changing the rent
+
+fn Match.change_rents(self, farm: Size, offer: Str, owed: List<Rent>) -> Reply {
+  @players[farm].put("{offer}/rents", rents_body(owed))
+}
+
+fn Match.rents(self, offer: Str) -> List<Rent> {
+  json.decode<List<Rent>>(@agent.get(offer).json_at("rents"))
+}
+
+// How much each party's margin would rise.
+fn Match.forecast(self, offer: Str) -> List<Int> {
+  changes = json.decode<List<Effect>>(@agent.get("{offer}/forecast").json_at("changes"))
+  changes.map(change => change.margin)
+}
+
+fn Match.rises_since(self, before: [Int]) -> List<Int> {
+  after = @margins()
+  List.filled_by(after.size, farm => after[farm] - before[farm])
+}
+
+fn refusal(reply: Reply) -> (Int, Text) { (Int(reply.status()), reply.text_at("error")) }
+
+// These two are for Long Dale.
+fn two_way() -> Terms {
+  Terms { moves: [give(49, 0, 1), give(6, 1, 0)], rents: [pay(1, 0, 250)] }
+}
+
+fn three_way() -> Terms {
+  Terms {
+    moves: [give(4, 1, 2), give(16, 2, 0), give(49, 0, 1)],
+    rents: [pay(0, 2, 61), pay(1, 2, 32)],
+  }
+}
+
+test "a change of rent leaves the same swap open, and outlasts a restart" with scenarios {
+  with_server(() => {
+    game = long_dale(four_players())
+    offer = game.offer(0, two_way())
+    (proposed, outlook) = (game.agent.get(offer), game.agent.get("{game.path}/outlook"))
+    changed = game.change_rents(0, offer, [pay(1, 0, 200)])
+    expect changed.status() == 200 and changed.text_at("status") == "open"
+    expect changed.body == proposed.body.replace(`"amount":250`, `"amount":200`)
+    expect game.forecast(offer) == [185, 283]
+    expect game.agent.get("{game.path}/outlook").body == outlook.body
+    expect game.agent.get("{game.path}/swaps").json_at("items") == "[{changed.body}]"
+    for status in ["declined", "lapsed"] {
+      expect game.agent.get("{game.path}/swaps?status={status}").int_at("items.size") == 0
+    }
+
+    kill()
+    start([])
+    expect game.rents(offer) == [pay(1, 0, 200)]
+    expect refusal(game.consent(1, offer)) == (409, "rents_changed")
+  })
+}
+
+test "the rent can be dropped, or turned round" with scenarios {
+  with_server(() => {
+    game = long_dale(four_players())
+    offer = game.offer(0, two_way())
+    expect game.change_rents(0, offer, []).json_at("rents") == "[]"
+    expect game.forecast(offer) == [-15, 483]
+    expect game.change_rents(0, offer, [pay(0, 1, 40)]).status() == 200
+    expect game.forecast(offer) == [-55, 523]
+  })
+}
+
+test "a ring's rents are changed together" with scenarios {
+  with_server(() => {
+    game = long_dale(four_players())
+    offer = game.offer(0, three_way())
+    expect game.forecast(offer) == [310, 309, 309]
+    expect game.change_rents(0, offer, [pay(0, 2, 100), pay(1, 2, 50)]).status() == 200
+    expect game.forecast(offer) == [271, 291, 366]
+  })
+}
+
+test "a swap is agreed at its new rent, which is then final" with scenarios {
+  with_server(() => {
+    game = long_dale(four_players())
+    (before, offer) = (game.margins(), game.offer(0, two_way()))
+    expect game.change_rents(0, offer, [pay(1, 0, 200)]).status() == 200
+    shown = game.players[1].get(offer)
+    expect game.players[1].post("{offer}/consent", shown.body).text_at("status") == "agreed"
+    expect game.rises_since(before) == [185, 283, 0, 0]
+    expect refusal(game.change_rents(0, offer, [pay(1, 0, 300)])) == (409, "not_open")
+    expect game.rents(offer) == [pay(1, 0, 200)]
+  })
+}
+
+test "anyone but the proposer is refused a change of rent, whatever they send" with scenarios {
+  with_server(() => {
+    (game, outsider) = (long_dale(four_players()), sign_up("outsider"))
+    (offer, body) = (game.offer(0, two_way()), each(rents_body([pay(1, 0, 200)]), `{}`))
+    for farm in [1, 2] {
+      expect refusal(game.players[farm].put("{offer}/rents", body)) == (403, "not_proposer")
+    }
+
+    expect refusal(game.agent.put("{offer}/rents", body)) == (403, "not_player")
+    expect outsider.put("{offer}/rents", body).status() == 404
+    expect game.rents(offer) == [pay(1, 0, 250)]
+
+    expect game.close(1).status() == 200
+    expect refusal(game.players[0].put("{offer}/rents", body)) == (409, "not_open")
+  })
+}
+
+test "rents that are refused leave the swap as it was" with scenarios {
+  with_server(() => {
+    game = long_dale(four_players())
+    offer = game.offer(0, two_way())
+    proposed = game.agent.get(offer).body
+    expect refusal(game.change_rents(0, offer, [pay(1, 1, 250)])) == (400, "same_farm")
+    expect refusal(game.change_rents(0, offer, [pay(4, 0, 250)])) == (400, "no_such_farm")
+    expect refusal(game.change_rents(0, offer, [pay(1, 0, 250), pay(2, 0, 30)]))
+      == (400, "parties_changed")
+    for body in [
+      `{"rents":[{"payer":1,"payee":0,"amount":0}]}`,
+      `{"rents":[{"payer":1,"payee":0,"amount":1000001}]}`,
+      rents_body(List.filled(101, pay(1, 0, 1))),
+      `{}`,
+      `{"rents":null}`,
+      `{"rents":[],"moves":[{"strip":6,"from":1,"to":0}]}`,
+    ] {
+      expect game.players[0].put("{offer}/rents", body).status() == 400
+    }
+
+    expect game.agent.get(offer).body == proposed
+    expect game.consent(1, offer).text_at("status") == "agreed"
+  })
+}
+
+test "a change of rent counts toward neither quota" with scenarios {
+  with_server(() => {
+    game = long_dale(four_players())
+    first = game.offer(0, two_way())
+    for _ in 0..19 { expect game.propose(0, two_way()).status() == 201 }
+    expect game.propose(0, two_way()).status() == 409
+    for amount in 1..=501 {
+      expect game.change_rents(0, first, [pay(1, 0, amount)]).status() == 200
+    }
+
+    expect game.players[0].post("{first}/decline", "").status() == 200
+    expect game.propose(0, two_way()).status() == 201
+  })
+}
+
 // ## Seasons
 
 fn Match.close(self, number: Int) -> Reply { @agent.post("{@path}/seasons/{number}/close", "") }
@@ -685,6 +834,9 @@ fn set_up_customer(name: Str) -> Customer {
   expect game.close(1).status() == 200
   expect game.agent.post("{game.path}/forecast", json.encode(game.ring())).status() == 200
   expect game.ask("keep=4,17").status() == 200
+  haggled = game.offer(0, game.ring())
+  expect game.change_rents(0, haggled, [pay(0, 2, 30)]).status() == 200
+  expect game.consent_at(1, haggled, [pay(0, 2, 30)]).status() == 200
   _ = game.offer(0, game.ring())
 
   // The test knows a leak by its text, and some replies have only numbers. So it also makes sure
@@ -751,6 +903,8 @@ fn Match.probe(self, client: TestClient, offer: Str, terms: Str) -> List<(Int, T
 
   for action in ["forecast", "swaps"] { replies.push(client.post("{@path}/{action}", terms)) }
   for action in ["consent", "decline"] { replies.push(client.post("{offer}/{action}", "")) }
+  for body in [rents_body([]), `{}`] { replies.push(client.put("{offer}/rents", body)) }
+  replies.push(client.post("{offer}/consent", `{"rents":40}`))
   replies.push(client.post("{@path}/players", `{"invitation":"a guess"}`))
   replies.push(client.post("{@path}/seasons/2/close", ""))
   replies.push(client.delete(@path))

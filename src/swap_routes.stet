@@ -20,6 +20,7 @@ pub fn add_routes(edit router: http.Router<Text>) {
   router.write("POST /games/:id/swaps", propose)
   router.read("GET /games/:id/swaps", list)
   router.read("GET /games/:id/swaps/:swap_id", show)
+  router.write("PUT /games/:id/swaps/:swap_id/rents", change_rents)
   router.write("POST /games/:id/swaps/:swap_id/consent", consent)
   router.write("POST /games/:id/swaps/:swap_id/decline", decline)
   router.read("GET /games/:id/outlook", show_outlook)
@@ -56,6 +57,28 @@ fn list(caller: SignedIn<Text>, request: Request, id: Str, wanted: WantedSwaps) 
 fn show(caller: SignedIn<Text>, request: Request, id: Str, swap_id: Str) -> SwapView {
   database.read(request, state => {
     swap_view(swap_id, access.viewer_for(state, caller, id).swap(state, swap_id))
+  })
+}
+
+data NewRents is Json { rents: Rents }
+
+// The body is read late, so that someone who can't change the rents is told that first.
+fn change_rents(
+  caller: SignedIn<Text>,
+  request: Request,
+  id: Str,
+  swap_id: Str,
+  sent: http.Later<NewRents>,
+) -> Response {
+  database.write(request, caller, (state, tx) => {
+    viewer = access.writer_for(state, tx, id)
+    farm = viewer.own_farm()
+    var swap = viewer.swap(state, swap_id)
+    swap.check_may_change_rents(farm) catch refusal { fail explain(refusal) }
+    new_rents = sent.read().rents
+    swap.change_rents(farm, new_rents, viewer.game) catch refusal { fail explain(refusal) }
+    state.save_swap(id, swap_id, swap)
+    http.json_of(200, swap_view(swap_id, swap))
   })
 }
 
