@@ -718,6 +718,64 @@ test "a change of rent counts toward neither quota" with scenarios {
   })
 }
 
+test "a farm that consented before a change of rent has to consent again" with scenarios {
+  with_server(() => {
+    game = long_dale(four_players())
+    (before, offer) = (game.margins(), game.offer(0, three_way()))
+    expect game.consent(1, offer).json_at("consents") == "[0,1]"
+    expect game.change_rents(0, offer, [pay(1, 0, 900)]).json_at("consents") == "[0]"
+    expect game.consent_at(2, offer, [pay(1, 0, 900)]).text_at("status") == "open"
+    expect game.margins() == before
+
+    // The same request again is no change, so farm 2's consent stands.
+    expect game.change_rents(0, offer, [pay(1, 0, 900)]).json_at("consents") == "[0,2]"
+    expect game.consent_at(1, offer, [pay(1, 0, 900)]).text_at("status") == "agreed"
+  })
+}
+
+test "when a consent races with a rise in rent, the farm never pays the higher one" with scenarios {
+  with_server(() => {
+    game = long_dale(four_players())
+    (before, offer) = (game.margins(), game.offer(0, two_way()))
+    body = each("", rents_body([pay(1, 0, 250)]))
+    (answer, change) = simulate(
+      only: [],
+      () => tasks.all(
+        () => game.players[1].post("{offer}/consent", body),
+        () => game.change_rents(0, offer, [pay(1, 0, 900)]),
+      ),
+    )
+
+    if answer.status() == 200 {
+      expect refusal(change) == (409, "not_open") and game.rises_since(before) == [235, 233, 0, 0]
+    } else {
+      expect refusal(answer) == (409, "rents_changed") and change.status() == 200
+      expect game.status(offer) == "open" and game.margins() == before
+    }
+  })
+}
+
+test "whatever fails, new rents are never saved with a consent to the old ones" with scenarios {
+  with_server(() => {
+    game = long_dale(four_players())
+    offer = game.offer(0, three_way())
+    (_, change) = simulate(
+      () => tasks.all(
+        () => game.consent(1, offer),
+        () => game.change_rents(0, offer, [pay(1, 0, 900)]),
+      )
+    )
+
+    if game.rents(offer) == three_way().rents {
+      expect change.end is not :status(200)
+    } else {
+      expect game.rents(offer) == [pay(1, 0, 900)]
+      expect game.agent.get(offer).json_at("consents") == "[0]"
+      expect refusal(game.consent(1, offer)) == (409, "rents_changed")
+    }
+  })
+}
+
 // ## Seasons
 
 fn Match.close(self, number: Int) -> Reply { @agent.post("{@path}/seasons/{number}/close", "") }

@@ -1,6 +1,6 @@
 // Plays the largest game on the built server, with real sockets and files: 30 farms, which swap all
-// 450 strips at once in each of 100 seasons. It first times the suggestions for that game. PROGRAM
-// is the server's path, and URL its address.
+// 450 strips at once in each of 100 seasons. Every other swap is changed to have 100 rents. It
+// first times the suggestions for that game. PROGRAM is the server's path, and URL its address.
 import exec
 import json { Json }
 import settings
@@ -10,6 +10,7 @@ import web
 const farm_count = 30
 const season_count = 100
 const highest_rent = 1_000_000
+const most_rents = 100
 
 data Login is Json { name: Text, password: Text }
 data Joined is Json { token: Text }
@@ -18,6 +19,7 @@ data Game is Json { id: Text, invitation: Text = "", strips: List<Strip> }
 data Move { strip: Int, from: Int, to: Int }
 data Rent { payer: Int, payee: Int, amount: Int }
 data Terms is Json { moves: List<Move>, rents: List<Rent> }
+data Rents is Json { rents: List<Rent> }
 data Swap is Json { id: Text }
 data Suggestion { terms: Terms }
 data Suggestions is Json { suggestions: List<Suggestion> }
@@ -43,16 +45,27 @@ fn sign_up(name: Str) -> web.Client {
   api
 }
 
-// Every farm passes all of its strips to the next, and farm 0 pays farm 1.
-fn pass_everything_on(game_id: Str, players: [web.Client]) {
+// Every farm passes all of its strips to the next, and farm 0 pays farm 1. If they haggle, that
+// rent is then split into as many as a swap can have.
+fn pass_everything_on(game_id: Str, players: [web.Client], haggles: Bool) {
   moves = players[0].get_json<Game>("/games/{game_id}").strips.map(strip => {
     Move { strip: strip.id, from: strip.tenant, to: (strip.tenant + 1) % farm_count }
   })
 
   terms = Terms { moves, rents: [Rent { payer: 0, payee: 1, amount: highest_rent }] }
   offer = players[0].post_json<Swap>("/games/{game_id}/swaps", json.encode(terms))
+  var consent: Text = `{}`
+  if haggles {
+    part = Rent { payer: 0, payee: 1, amount: highest_rent / most_rents }
+    consent = json.encode(Rents { rents: List.filled(most_rents, part) })
+    _ = players[0].request("/games/{game_id}/swaps/{offer.id}/rents", web.Request {
+      method: "PUT",
+      body: :json(consent),
+    })
+  }
+
   for player in players[1..] {
-    _ = player.post_json<Swap>("/games/{game_id}/swaps/{offer.id}/consent", `{}`)
+    _ = player.post_json<Swap>("/games/{game_id}/swaps/{offer.id}/consent", consent)
   }
 }
 
@@ -78,7 +91,7 @@ fn main() {
 
   var total_margin = 0
   for season in 1..=season_count {
-    pass_everything_on(game.id, players)
+    pass_everything_on(game.id, players, haggles: season % 2 == 0)
     report = agent.post_json<Report>("/games/{game.id}/seasons/{season}/close", `{}`)
     if report.farms[1].rent != season * highest_rent { panic("the rent is wrong") }
     total_margin += report.farms.sum(account => account.margin)
