@@ -100,7 +100,7 @@ pub fn State.add_consent(
   claim if succeeds {
     identical(@swaps.row(key), some(Private(key.0, result)))
       and swap.status is :open
-      and identical(result.terms, swap.terms)
+      and is_same_offer(swap, result)
       and every other in result.consents { other == farm or swap.consents.has(other) }
   }
 
@@ -120,6 +120,10 @@ pub fn State.add_consent(
 
   claim if (old @swaps).row(key) is some(stored) and contents(stored).status is :open {
     every_change_has_a_swap(old self, self)
+  }
+
+  claim if succeeds {
+    seen == swap.terms.rents or (seen is none and not swap.has_changed_rents)
   }
 
   claim if succeeds { parties_have_accounts(swap.terms, game.players, accounts) }
@@ -238,8 +242,14 @@ spec fn has_lapsed(old_row: Private<Swap>?, new_row: Private<Swap>?) -> Bool {
   (was, now) = (contents(old_stored), contents(new_stored))
   was.status is :open
     and now.status is :lapsed
-    and identical(now.terms, was.terms)
+    and is_same_offer(was, now)
     and identical(now.consents, was.consents)
+}
+
+spec fn is_same_offer(was: Swap, now: Swap) -> Bool {
+  identical(now.terms, was.terms)
+    and now.proposer == was.proposer
+    and now.has_changed_rents == was.has_changed_rents
 }
 
 // Deletes one game that a removed member ran, or vacates one farm that they played. All of their

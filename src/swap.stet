@@ -197,6 +197,12 @@ pub fn Swap.consent(edit self, farm: FarmId, edit game: Game, seen: Rents? = non
     (old game).rent_roll.net.get(other) == net or @consents.has(other)
   }
 
+  // Whatever the proposer has done since, a farm that names rents isn't charged any others.
+  claim if seen is some(named) {
+    game.rent_roll == (old game).rent_roll
+      or rents.differ_by((old game).rent_roll, game.rent_roll, named)
+  }
+
   @check_may_answer(farm)
   is_for_these_rents = if seen is some(named) {
     named == @terms.rents
