@@ -36,3 +36,33 @@ Each of these was seen on the built server. README.md or NOTES.md allows it, but
 - **Races:** 300 of a rise in rent, two consents, a decline and a season's end. No farm paid the higher rent, and each report matched its swap.
 - **The data:** 12 kills while four games were swapping lost nothing that was acknowledged, and left no half swap. A second server on the same folder is refused, and a linked folder works. A log that's cut short opens with a warning and the games before the cut, and an emptied one is refused.
 - **The largest game:** 30 farms, 100 seasons and 15,000 proposals, each of 450 moves and 100 rents. It took about 300 MB, and the slowest request that was timed, deleting it, took 0.24 s. Suggestions for 36 lopsided valleys took at most 0.14 s, and 30 requests at once took 1.4 s.
+
+## 2027-01-09, at d730d53
+
+No new bug was found. This review looked where the one above didn't. The code hasn't changed since, so that one's bug and questions stand. The examples start from the same game, unless they say otherwise.
+
+### For the owner to decide
+
+Each of these was seen on the built server, and none breaks a rule in README.md or NOTES.md.
+
+1. **Should joining two strips ever make them dearer to plow?** A field is plowed in one direction, even where its strips lie at right angles. Farm 1 is dealt strips 4 and 6, which make an L. As one field they take 77 turns, or 462 crowns. By the same rule they'd take 17 and 16 apart, or 198 crowns, and the farm can't choose to work them apart. Each of 100 deals of 4 farms had a field that takes more turns than its strips would apart. SPEC.md has players form fields that are cheaper to plow.
+2. **Should a farm have to work a field that loses money?** With 30 farms and seed 3, 100 of the 358 fields that are dealt cost more than they sell for in fair weather, and farm 15 starts with a margin of −1,346. Farm 14 gains 472 a season just by giving strips 257 and 258 away. So in a large game, a farm can climb the standings by shedding land. Such fields were rare with 8 farms or fewer.
+3. **Should a wrong password delete an account?** Within ten minutes of logging in, `DELETE /me` with `{"password":"wrong password"}` gets 204. An agent's games go with the account, for all of their players. After ten minutes, it gets 403.
+4. **Should farms 21 apart have the same color on the map?** Farm 0 is #e2cd8d and farm 21 is #e2c98d, so the legend can't tell them apart. Each strip's label still names its tenant.
+
+Two of the earlier questions reach further than they say:
+
+- **A consent that can't be read (1).** A consent that names 200 also agrees the swap at 250 if it's sent in UTF-16, gzipped, as a form, or in Latin-1 with `"note":"Søren"`. So it needn't be mistyped.
+- **Filling the memory (4).** It doesn't take proposals. One player consented to one large swap 100,000 times, each with a new `Idempotency-Key`, in 77 seconds. After the game was deleted and the server restarted, it still used 139 MB of its 256. That alone blocked no other game.
+
+### What else was tried, with nothing found
+
+- **Older saved games:** data written by the builds from before suggestions (58a57a7) and before changes of rent (b4ea4bd), after a stop and after a kill. Games, maps, swaps, reports and standings read the same, and tokens and idempotency keys still worked. An old open swap's rent could be changed, which dropped its old consent. The old builds then refused that data, and left it whole.
+- **Requests under way:** a consent, a new game and the taking of a farm, each held halfway through its body while the caller logged out or deleted their account, and a consent held while the rent rose. All were refused.
+- **Clearing deleted accounts:** five kills while an agent of 100 games and a player in 400 were being cleared. The work was finished afterward.
+- **Running out of room:** when files could grow no more, a consent got 507, and a restart had just the swaps that were acknowledged. With memory full, a swap could still be declined and the server restarted, and games and accounts could then be deleted.
+- **Endless haggling:** 89,000 changes of rent on four of the largest swaps, through 12 kills. None that was acknowledged was lost, and the data stayed under 5 MB.
+- **Races for a quota:** 16 callers at once got just 20 open proposals, 100 games, and one farm for one account. Paging through swaps while declining them missed none.
+- **Valleys and maps:** in 490 deals of 2 to 30 farms, nothing overlapped, and every gate was on a lane. On 116 maps, the strips, labels, colors and gates matched the game. One map's shapes were drawn and looked at. There was no browser, so whether the labels fit is still unseen.
+- **Suggestions:** five games were played until none was left. In 779 valleys that were rearranged to make the search slow, it took at most 0.22 s.
+- **Odd input:** misspelled and extra fields in terms, `moves` in a change of rent, repeated options, odd names for games and accounts, and a swap that strands 86 strips.
