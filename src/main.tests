@@ -776,6 +776,59 @@ test "whatever fails, new rents are never saved with a consent to the old ones" 
   })
 }
 
+// ## Reading a consent
+
+// As Windows writes text: a byte-order mark, and then two bytes for each character.
+fn in_utf16(ascii: Str) -> List<u8> {
+  var bytes: List<u8> = [0xff, 0xfe]
+  for byte in ascii.bytes { bytes.put_le16(byte) }
+  bytes
+}
+
+test "a consent that can't be read is refused, and changes nothing" with scenarios {
+  with_server(() => {
+    (game, outsider) = (long_dale(four_players()), sign_up("outsider"))
+    offer = game.offer(0, two_way())
+    proposed = game.agent.get(offer).body
+    owed = `[{"payer":1,"payee":0,"amount":200}]`
+    for (client, status) in [(game.players[1], 400), (outsider, 404)] {
+      for body in [
+        `{"rents":OWED,"note":"a","note":"b"}`,
+        `{"rents":OWED,"rents":OWED}`,
+        `{"rents":OWED,}`,
+        `{"rents":OWED`,
+        `OWED`,
+        `{"rent":OWED}`,
+        `{"terms":{"rents":OWED}}`,
+        `{"consent":false}`,
+      ] {
+        expect client.post("{offer}/consent", body.replace("OWED", owed)).status() == status
+      }
+
+      wide = in_utf16(rents_body([pay(1, 0, 200)]))
+      expect client.call_with_bytes("POST", "{offer}/consent", wide).status() == status
+      expect client.post("{offer}/consent", "rents={owed.percent_encode()}", :form).status()
+        == status
+    }
+
+    expect game.agent.get(offer).body == proposed
+  })
+}
+
+test "a consent agrees a swap if it's bare, or names the swap's rents" with scenarios {
+  with_server(() => {
+    game = long_dale(four_players())
+    offer = game.offer(0, two_way())
+    expect refusal(game.consent_at(1, offer, [pay(1, 0, 200)])) == (409, "rents_changed")
+
+    noted = `{"rents":[{"payer":1,"payee":0,"amount":250}],"note":"gladly"}`
+    bodies: List<Text> = ["", `{}`, "\{ }\n", noted, game.agent.get(offer).body]
+    reply = game.players[1].post("{offer}/consent", bodies[each(0..bodies.size)])
+    expect reply.text_at("status") == "agreed"
+    expect game.agent.get("{game.path}/outlook").int_at("farms.1.rent") == -250
+  })
+}
+
 // ## Seasons
 
 fn Match.close(self, number: Int) -> Reply { @agent.post("{@path}/seasons/{number}/close", "") }
