@@ -1,5 +1,6 @@
 // These tests run the real server on a simulated network, disk and clock.
 import json
+import random
 import sql
 import tasks
 import server/access_test { Customer }
@@ -826,6 +827,39 @@ test "a consent agrees a swap if it's bare, or names the swap's rents" with scen
     reply = game.players[1].post("{offer}/consent", bodies[each(0..bodies.size)])
     expect reply.text_at("status") == "agreed"
     expect game.agent.get("{game.path}/outlook").int_at("farms.1.rent") == -250
+  })
+}
+
+// Cuts a stretch out of the body, and may put something else there.
+fn garbled(body: Str, edit rng: random.Rng) -> List<u8> {
+  from = rng.below(body.size + 1)
+  to = min(from + rng.below([2, 8, body.size][rng.below(3)]), body.size)
+  pieces: List<Text> = ["", ",", `"`, "[", "]", `{`, `}`, " ", "null", `"rents":[],`, `"note":1,`]
+  added = if rng.below(4) == 0 {
+    [u8(rng.below(256))]
+  } else {
+    copy pieces[rng.below(pieces.size)].bytes
+  }
+
+  concat([body.bytes[..from], added, body.bytes[to..]])
+}
+
+test "however a consent is garbled, it counts for no rent that it doesn't name" (seed: Int)
+    with scenarios {
+  with_server(() => {
+    game = long_dale(four_players())
+    offer = game.offer(0, Terms { ..two_way(), rents: [pay(1, 0, 777)] })
+    proposed = game.agent.get(offer).body
+    var rng = random.new(seed)
+    for _ in 0..50 {
+      body = garbled(`{"note":"a","rents":[{"payer":1,"payee":0,"amount":200}]}`, edit rng)
+      if body.is_empty() or json.equals(body, `{}`) { continue }  // That's a bare consent.
+
+      reply = game.players[1].call_with_bytes("POST", "{offer}/consent", body)
+      expect reply.status() == 400 or refusal(reply) == (409, "rents_changed")
+    }
+
+    expect game.agent.get(offer).body == proposed
   })
 }
 
