@@ -1,7 +1,7 @@
 # Notes
 
 ## Open questions about the spec
-- Is it all right that consent to a swap whose rent has changed has to send the `rents` that it's for? The ticket on changing the rent doesn't mention consent. But a proposer could raise the rent between a neighbor's reading the swap and consenting to it, which would break rule 2. So a bare consent to such a swap gets 409 `rents_changed`, even if the rent went down, and a client that only sends bare consents can't agree it. They work as before for any other swap.
+None.
 
 ## Rules that must always hold
 1. A swap happens in full or doesn't happen at all.
@@ -17,6 +17,7 @@
 11. Swaps suggested together can all be agreed, in any order, and each farm gains just what it was shown.
 12. Only the farm that proposed a swap can change its rent, and nobody can change its moves or its parties.
 13. Once a swap is agreed, declined or lapsed, its terms never change.
+14. If I send anything but a bare consent, I'm held only to rents that I named.
 
 ## Other rules
 - Anyone who signs up may be an agent. The quotas are for each account, so they don't stop a stranger from filling the server.
@@ -33,7 +34,8 @@
 - A change of rent drops every consent but the proposer's. They don't come back if the old rent does.
 - Two lists of rents are the same only if they have the same rents in the same order. Sending a swap's own rents again isn't a change, and drops no consent.
 - A change of rent is refused first for who sent it, then for a swap that isn't open, then for its body, then as a proposal's terms would be, and last for its parties. A proposer that would leave itself out gets `parties_changed`, and not `not_a_party`.
-- A consent's body is ignored unless it's a JSON object with `rents`, and so are that object's other fields.
+- A consent's body is read as JSON whatever its content type. `{}` may have whitespace in or around it, but whitespace alone isn't an empty body. A field can't be repeated inside an ignored one either.
+- A consent is refused first for an outsider or the agent, then for its body, and then for a farm that isn't a party or a swap that isn't open.
 - A yard isn't a way in, and can't be swapped. Driving within a field is free.
 - Harvests, sales and costs are rounded down, field by field.
 - A margin may be negative. Nobody goes bankrupt.

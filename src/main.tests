@@ -265,13 +265,22 @@ test "a consent may name the rents that it's for, and the rest of its body is ig
     (offer, player) = (game.offer(0, game.ring()), game.players[1])
     refused = game.consent_at(1, offer, [pay(0, 2, 41)])
     expect refused.status() == 409 and refused.text_at("error") == "rents_changed"
-    for body in [`{"rents":null}`, `{"rents":40}`, `{"rents":[{"payer":0,"payee":2,"amount":0}]}`] {
+    for body in [
+      `{"rents":null}`,
+      `{"rents":40}`,
+      `{"rents":[{"payer":0,"payee":2,"amount":0}]}`,
+      "yes",
+      " ",
+      "null",
+      `[]`,
+      `{"note":"gladly"}`,
+    ] {
       expect player.post("{offer}/consent", body).status() == 400
     }
 
     shown = player.get(offer)
     expect shown.json_at("consents") == "[0]"
-    for body in ["", "yes", "null", `[]`, `{}`, `{"note":"gladly"}`, shown.body] {
+    for body in ["", `{}`, shown.body] {
       expect player.post("{offer}/consent", body).json_at("consents") == "[0,1]"
     }
 

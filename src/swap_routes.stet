@@ -109,11 +109,15 @@ fn consent(
   })
 }
 
-// A consent needs no body, so one that has no `rents` is ignored, whatever it is.
+// Returns none for a bare consent. Any other body may have been meant to name rents, or to say no.
 fn named_rents(body: http.Body) -> Rents? {
-  sent = json.parse(body.bytes) catch _ { return none }
-  named = try sent.root().get("rents")
-  named.decode<Rents>() catch _ {
+  if body.bytes.is_empty() or json.equals(body.bytes, `{}`) { return none }
+
+  sent = json.parse(body.bytes) catch _ {
+    fail error.bad_request("A consent's body has to be JSON, with no repeated field.")
+  }
+
+  sent.at("rents").decode<Rents>() catch _ {
     fail error.bad_request("`rents` has to be a list of rents, as the swap shows them.")
   }
 }
