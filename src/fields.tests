@@ -19,6 +19,20 @@ test "a field that's wider than it's long is plowed across its strips" {
   expect turns(side_by_side) == 34 + 8
 }
 
+// The turns that these strips take as one field, in the valley with 4 farms and seed 3.
+fn turns_in_long_dale(strips: [StripId]) -> Int {
+  [field] = survey_farm(deal(4, 3).valley, 0, strips) else panic("they aren't one field")
+  field.turns
+}
+
+test "a field whose strips lie at right angles is plowed whichever way takes fewest passes" {
+  expect turns_in_long_dale([4]) + turns_in_long_dale([6]) == 33
+  expect turns_in_long_dale([4, 6]) == 24
+  expect turns_in_long_dale([14, 17, 18, 20]) == 34
+  expect turns_in_long_dale([0, 1]) == 16
+  expect turns_in_long_dale([3, 4, 5, 6, 7, 8, 9, 10, 11, 12]) == 83
+}
+
 // ## A model that goes over the ground a meter at a time
 
 const directions = [(1, 0), (-1, 0), (0, 1), (0, -1)]

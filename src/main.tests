@@ -872,6 +872,16 @@ test "however a consent is garbled, it counts for no rent that it doesn't name" 
   })
 }
 
+// ## Plowing
+
+test "the outlook and forecasts charge a field for its cheapest way of plowing" with scenarios {
+  with_server(() => {
+    game = long_dale(four_players())
+    expect game.margins() == [5_241, 5_239, 4_201, 4_463]
+    expect game.forecast(game.offer(0, Terms { moves: two_way().moves })) == [-15, 105]
+  })
+}
+
 // ## Seasons
 
 fn Match.close(self, number: Int) -> Reply { @agent.post("{@path}/seasons/{number}/close", "") }
