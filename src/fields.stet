@@ -58,6 +58,10 @@ pub fn survey_farm(valley: Valley, tenant: FarmId, held: [StripId]) -> List<Fiel
       and every strip in field.strips { held.has(strip) }
   }
 
+  claim every field in result {
+    is_no_dearer_joined(field.turns, field.strips.map(strip => valley.strips[strip].bounds))
+  }
+
   join_strips(valley, held).map(strips => {
     plots = strips.map(strip => valley.strips[strip].bounds)
     (gate, distance) = nearest_gate(valley, valley.yards[tenant], plots)
@@ -71,6 +75,14 @@ pub fn survey_farm(valley: Valley, tenant: FarmId, held: [StripId]) -> List<Fiel
     }
   })
 }
+
+// A field never takes more turns than its plots would apart.
+spec fn is_no_dearer_joined(field_turns: Int, plots: [Rect]) -> Bool {
+  apart = plots.sum(plot => turns_alone(plot))
+  field_turns <= apart and (plots.size > 1 or field_turns == apart)
+}
+
+spec fn turns_alone(plot: Rect) -> Int { min(plot.width(), plot.height()).ceil_div(3) + 8 }
 
 // The strips of each field, in the order that they're given.
 fn join_strips(valley: Valley, held: [StripId]) -> List<List<StripId>> {
