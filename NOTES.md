@@ -18,6 +18,7 @@ None.
 12. Only the farm that proposed a swap can change its rent, and nobody can change its moves or its parties.
 13. Once a swap is agreed, declined or lapsed, its terms never change.
 14. If I send anything but a bare consent, I'm held only to rents that I named.
+15. A field never takes more turns than its strips would apart.
 
 ## Other rules
 - Anyone who signs up may be an agent. The quotas are for each account, so they don't stop a stranger from filling the server.
@@ -37,6 +38,7 @@ None.
 - A consent's body is read as JSON whatever its content type. `{}` may have whitespace in or around it, but whitespace alone isn't an empty body. A field can't be repeated inside an ignored one either.
 - A consent is refused first for an outsider or the agent, then for its body, and then for a farm that isn't a party or a swap that isn't open.
 - A yard isn't a way in, and can't be swapped. Driving within a field is free.
+- A saved game is charged by today's rules from the season under way, for its starting strips too. A closed season's report keeps the figures that it had.
 - Harvests, sales and costs are rounded down, field by field.
 - A margin may be negative. Nobody goes bankrupt.
 - Farms with equal gains are listed in the order of their numbers.

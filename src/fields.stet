@@ -145,14 +145,40 @@ fn lane_distance(a: Point, b: Point) -> Int {
   if a.x == b.x { (a.y - b.y).abs() } else { a.y.abs() + (a.x - b.x).abs() + b.y.abs() }
 }
 
-// The tractor turns once for each pass, and plows in whichever direction takes fewer. A pass
-// carries straight on where one plot of the field meets another.
+// The tractor turns once for each pass, and plows in whichever of three ways takes fewest: all east
+// to west, all north to south, or each plot along its own length.
 fn turns(plots: [Rect]) -> Int {
-  var east_edge = 0, north_edge = 0
-  for plot in plots {
-    east_edge += plot.height() - plots.sum(other => plot.border_to_east(other))
-    north_edge += plot.width() - plots.sum(other => plot.border_to_north(other))
-  }
+  claim if plots.size > 0 { is_no_dearer_joined(result, plots) }
 
-  min(east_edge, north_edge).ceil_div(plow_width) + finishing_turns
+  wide = plots.filter(plot => plot.width() > plot.height())
+  tall = plots.filter(plot => plot.width() <= plot.height())
+  lengthwise = east_edge(wide) + north_edge(tall)
+  proof short_sides_add_up(plots)
+  min(min(east_edge(plots), north_edge(plots)), lengthwise).ceil_div(plow_width) + finishing_turns
+}
+
+// The meters that passes from west to east have to cover. A pass carries straight on where one of
+// these plots meets another.
+fn east_edge(plots: [Rect]) -> Int {
+  claim result <= plots.sum(plot => plot.height())
+  claim if plots.size <= 1 { result == plots.sum(plot => plot.height()) }
+
+  plots.sum(plot => plot.height() - plots.sum(other => plot.border_to_east(other)))
+}
+
+// The same for passes from south to north.
+fn north_edge(plots: [Rect]) -> Int {
+  claim result <= plots.sum(plot => plot.width())
+  claim if plots.size <= 1 { result == plots.sum(plot => plot.width()) }
+
+  plots.sum(plot => plot.width() - plots.sum(other => plot.border_to_north(other)))
+}
+
+// The plots' passes apart would cover all of their short sides.
+proof fn short_sides_add_up(plots: [Rect]) {
+  claim plots.filter(plot => plot.width() > plot.height()).sum(plot => plot.height())
+      + plots.filter(plot => plot.width() <= plot.height()).sum(plot => plot.width())
+    <= 3 * (plots.sum(plot => turns_alone(plot)) - 8 * plots.size)
+
+  if plots.size > 0 { short_sides_add_up(plots[..plots.size - 1]) }
 }

@@ -69,19 +69,30 @@ fn model_stranded(valley: Valley, tenants: [FarmId]) -> List<StripId> {
   })
 }
 
-fn model_turns(plots: [Rect]) -> Int {
-  var rows = 0, columns = 0
-  for plot in plots {
+// Counts the meters at which a pass has to begin, if just the plots in `across` are plowed from
+// west to east, and the rest from south to north.
+fn model_meters(plots: [Rect], across: [Rect]) -> Int {
+  along = plots.filter(plot => not across.has(plot))
+  var meters = 0
+  for plot in across {
     for y in plot.south..plot.north {
-      if not plots.any(other => covers(other, plot.west - 1, y)) { rows += 1 }
-    }
-
-    for x in plot.west..plot.east {
-      if not plots.any(other => covers(other, x, plot.south - 1)) { columns += 1 }
+      if not across.any(other => covers(other, plot.west - 1, y)) { meters += 1 }
     }
   }
 
-  (min(rows, columns) + 2) / 3 + 8
+  for plot in along {
+    for x in plot.west..plot.east {
+      if not along.any(other => covers(other, x, plot.south - 1)) { meters += 1 }
+    }
+  }
+
+  meters
+}
+
+fn model_turns(plots: [Rect]) -> Int {
+  lying_across = plots.filter(plot => plot.east - plot.west > plot.north - plot.south)
+  ways = [model_meters(plots, plots), model_meters(plots, []), model_meters(plots, lying_across)]
+  (ways.sorted()[0] + 2) / 3 + 8
 }
 
 // Lanes are 10 m wide, so a gate is 5 m out from the middle of a side.

@@ -512,7 +512,7 @@ test "a suggestion has terms to propose and their forecast, and open swaps don't
     expect reply.int_at("suggestions.size") == 10
     expect terms
       == `{"moves":[{"strip":4,"from":1,"to":2},{"strip":16,"from":2,"to":1}],`
-        + `"rents":[{"payer":1,"payee":2,"amount":188}]}`
+        + `"rents":[{"payer":2,"payee":1,"amount":115}]}`
     expect reply.json_at("suggestions.0.changes")
       == game.agent.post("{game.path}/forecast", terms).json_at("changes")
     expect scenarios.stored_rows("swaps").is_empty()
@@ -527,9 +527,9 @@ test "each option for suggestions is passed on" with scenarios {
     game = long_dale(four_players())
     expect game.suggestions("limit=13").size == 13
     expect game.suggestions("farm=3&limit=1").map(found => found.terms.moves)
-      == [[give(4, 1, 2), give(19, 3, 1), give(58, 2, 3)]]
+      == [[give(4, 1, 2), give(24, 3, 1), give(58, 2, 3)]]
     expect game.suggestions("together=true&keep=0,29")[1].terms.moves
-      == [give(24, 3, 0), give(49, 0, 3)]
+      == [give(2, 3, 0), give(49, 0, 3)]
     expect game.ask("together=false&keep=").body == game.ask("").body
   })
 }
@@ -546,7 +546,7 @@ test "swaps suggested together give what was shown, even if they're agreed at on
     }
 
     after = game.margins()
-    expect List.filled_by(4, farm => after[farm] - before[farm]) == [168, 404, 404, 167]
+    expect List.filled_by(4, farm => after[farm] - before[farm]) == [138, 323, 323, 137]
   })
 }
 
@@ -557,7 +557,7 @@ test "a farm isn't in a suggestion once its account is deleted, even for a momen
     game = long_dale([sign_up("ann"), sign_up("bo"), cy])
     expect game.suggestions("farm=2").size == 10
     expect cy.delete("/me").status() == 204
-    expect game.suggestions("limit=200").size == 47
+    expect game.suggestions("limit=200").size == 35
   })
 }
 
@@ -623,7 +623,7 @@ test "a change of rent leaves the same swap open, and outlasts a restart" with s
     changed = game.change_rents(0, offer, [pay(1, 0, 200)])
     expect changed.status() == 200 and changed.text_at("status") == "open"
     expect changed.body == proposed.body.replace(`"amount":250`, `"amount":200`)
-    expect game.forecast(offer) == [185, 283]
+    expect game.forecast(offer) == [185, -95]
     expect game.agent.get("{game.path}/outlook").body == outlook.body
     expect game.agent.get("{game.path}/swaps").json_at("items") == "[{changed.body}]"
     for status in ["declined", "lapsed"] {
@@ -642,9 +642,9 @@ test "the rent can be dropped, or turned round" with scenarios {
     game = long_dale(four_players())
     offer = game.offer(0, two_way())
     expect game.change_rents(0, offer, []).json_at("rents") == "[]"
-    expect game.forecast(offer) == [-15, 483]
+    expect game.forecast(offer) == [-15, 105]
     expect game.change_rents(0, offer, [pay(0, 1, 40)]).status() == 200
-    expect game.forecast(offer) == [-55, 523]
+    expect game.forecast(offer) == [-55, 145]
   })
 }
 
@@ -652,9 +652,9 @@ test "a ring's rents are changed together" with scenarios {
   with_server(() => {
     game = long_dale(four_players())
     offer = game.offer(0, three_way())
-    expect game.forecast(offer) == [310, 309, 309]
+    expect game.forecast(offer) == [310, -69, 531]
     expect game.change_rents(0, offer, [pay(0, 2, 100), pay(1, 2, 50)]).status() == 200
-    expect game.forecast(offer) == [271, 291, 366]
+    expect game.forecast(offer) == [271, -87, 588]
   })
 }
 
@@ -665,7 +665,7 @@ test "a swap is agreed at its new rent, which is then final" with scenarios {
     expect game.change_rents(0, offer, [pay(1, 0, 200)]).status() == 200
     shown = game.players[1].get(offer)
     expect game.players[1].post("{offer}/consent", shown.body).text_at("status") == "agreed"
-    expect game.rises_since(before) == [185, 283, 0, 0]
+    expect game.rises_since(before) == [185, -95, 0, 0]
     expect refusal(game.change_rents(0, offer, [pay(1, 0, 300)])) == (409, "not_open")
     expect game.rents(offer) == [pay(1, 0, 200)]
   })
@@ -757,7 +757,7 @@ test "when a consent races with a rise in rent, the farm never pays the higher o
     )
 
     if answer.status() == 200 {
-      expect refusal(change) == (409, "not_open") and game.rises_since(before) == [235, 233, 0, 0]
+      expect refusal(change) == (409, "not_open") and game.rises_since(before) == [235, -145, 0, 0]
     } else {
       expect refusal(answer) == (409, "rents_changed") and change.status() == 200
       expect game.status(offer) == "open" and game.margins() == before

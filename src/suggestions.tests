@@ -14,7 +14,7 @@ fn new_game(farms: Int, seed: Int, players: Int) -> Game {
 
 fn long_dale(players: Int = 4) -> Game { new_game(farms: 4, seed: 3, players) }
 
-// As in "4: 1>2, 16: 2>1; 1 pays 2 188".
+// As in "4: 1>2, 16: 2>1; 2 pays 1 115".
 fn Suggestion.in_brief(self) -> Text {
   moves = @terms.moves.map(move => "{move.strip}: {move.from}>{move.to}")
   owed = @terms.rents.map(rent => "{rent.payer} pays {rent.payee} {rent.amount}")
@@ -26,24 +26,24 @@ fn Suggestion.rises(self) -> List<Int> { @changes.map(change => change.margin) }
 test "the ten best swaps are suggested, with rents that share out the saving" {
   found = suggest(long_dale(), Wanted {})
   expect found.size == 10
-  expect found[0].in_brief() == "4: 1>2, 16: 2>1; 1 pays 2 188" and found[0].rises() == [404, 404]
-  expect found[3].in_brief() == "4: 1>2, 16: 2>0, 49: 0>1; 0 pays 2 61, 1 pays 2 32"
-  expect found[3].rises() == [310, 309, 309]
+  expect found[0].in_brief() == "4: 1>2, 16: 2>1; 2 pays 1 115" and found[0].rises() == [323, 323]
+  expect found[5].in_brief() == "4: 1>2, 16: 2>0, 49: 0>1; 0 pays 1 113, 2 pays 1 181"
+  expect found[5].rises() == [258, 257, 257]
 }
 
 test "swaps with equal shares are listed by their moves" {
-  tied = suggest(long_dale(), Wanted { limit: 13 })[10..]
-  expect tied.map(found => found.rises().min() else 0) == [292, 292, 292]
+  tied = suggest(long_dale(), Wanted { limit: 16 })[12..]
+  expect tied.map(found => found.rises().min() else 0) == [243, 243, 240, 240]
   expect tied.map(found => found.terms.moves.map(move => move.strip))
-    == [[4, 16, 57], [4, 43, 58], [4, 49, 52, 53]]
+    == [[4, 24, 52, 53], [4, 52, 53, 57], [4, 19, 52, 53], [4, 49, 52, 53]]
 }
 
 test "only farms with players are in a suggestion" {
   expect suggest(long_dale(players: 0), Wanted {}).is_empty()
 
   found = suggest(long_dale(players: 2), Wanted { limit: 200 })
-  expect found.size == 47
-  expect found[0].in_brief() == "6: 1>0, 49: 0>1; 1 pays 0 249" and found[0].rises() == [234, 234]
+  expect found.size == 35
+  expect found[0].in_brief() == "31: 1>0, 57: 0>1; 1 pays 0 26" and found[0].rises() == [139, 138]
 }
 
 test "agreeing the best swap again and again gathers each farm's land" {
@@ -54,9 +54,9 @@ test "agreeing the best swap again and again gathers each farm's land" {
     agreed += 1
   }
 
-  expect agreed == 13
-  expect forecast.outlook(game).map(account => account.fields.size) == [2, 2, 2, 4]
-  expect forecast.outlook(game).map(account => account.margin) == [6208, 5671, 5741, 5617]
+  expect agreed == 15
+  expect forecast.outlook(game).map(account => account.fields.size) == [2, 2, 3, 3]
+  expect forecast.outlook(game).map(account => account.margin) == [6216, 6248, 5511, 5331]
 }
 
 fn area_of(game: Game, farm: Size) -> Int {
@@ -67,9 +67,9 @@ test "a farm that's already too small isn't made smaller" {
   gift = Terms { moves: [give(13, 0, 1), give(15, 0, 1), give(49, 0, 1), give(57, 0, 1)] }
   game = gift.applied_to(long_dale(players: 2))
   found = suggest(game, Wanted {})
-  expect found.size == 7
+  expect found.size == 4
   expect found.all(one => area_of(one.terms.applied_to(game), 0) >= area_of(game, 0))
-  expect found[0].in_brief() == "7: 0>1, 31: 1>0; 1 pays 0 67" and found[0].rises() == [162, 161]
+  expect found[0].in_brief() == "7: 0>1, 31: 1>0; 1 pays 0 67" and found[0].rises() == [96, 95]
 }
 
 // ## Options
@@ -80,19 +80,19 @@ fn briefs(game: Game, wanted: Wanted) -> List<Text> {
 
 test "a farm can ask for its own swaps" {
   expect briefs(long_dale(), Wanted { farm: 3, limit: 1 })
-    == ["4: 1>2, 19: 3>1, 58: 2>3; 1 pays 3 192, 2 pays 3 277"]
+    == ["4: 1>2, 24: 3>1, 58: 2>3; 2 pays 1 323, 2 pays 3 222"]
   expect briefs(long_dale(players: 2), Wanted { farm: 2, limit: 200 }).is_empty()
 }
 
 test "a strip that's kept isn't moved, even as part of a parcel" {
-  expect briefs(long_dale(players: 2), Wanted { keep: [49], limit: 200 }).size == 39
+  expect briefs(long_dale(players: 2), Wanted { keep: [49], limit: 200 }).size == 28
   expect briefs(long_dale(), Wanted { keep: [29], together: true })[1]
-    == "24: 3>0, 49: 0>3; 3 pays 0 28"
+    == "2: 3>0, 49: 0>3; 0 pays 3 101"
 }
 
 test "swaps that are wanted together have no farm in common" {
   expect briefs(long_dale(), Wanted { together: true })
-    == ["4: 1>2, 16: 2>1; 1 pays 2 188", "28: 3>0, 29: 3>0, 49: 0>3; 3 pays 0 140"]
+    == ["4: 1>2, 16: 2>1; 2 pays 1 115", "28: 3>0, 29: 3>0, 49: 0>3; 3 pays 0 170"]
 }
 
 test "options have to name farms and strips that exist, in a game that isn't over" {
