@@ -495,10 +495,10 @@ fn Match.margins(self) -> List<Int> {
   List.filled_by(@players.size, farm => outlook.int_at("farms.{farm}.margin"))
 }
 
-// Proposes a suggestion, and has each of its farms consent.
-fn Match.agree(self, suggestion: Suggestion) {
-  farms = suggestion.terms.parties()
-  offer = @offer(farms[0], suggestion.terms)
+// Proposes a swap, and has each of its farms consent.
+fn Match.agree(self, terms: Terms) {
+  farms = terms.parties()
+  offer = @offer(farms[0], terms)
   for farm in farms[1..] { expect @consent(farm, offer).status() == 200 }
   expect @status(offer) == "agreed"
 }
@@ -540,9 +540,9 @@ test "swaps suggested together give what was shown, even if they're agreed at on
     (before, round) = (game.margins(), game.suggestions("together=true"))
     expect round.size == 2
     match each("in order", "backward", "at once") {
-      "in order" => for suggestion in round { game.agree(suggestion) }
-      "backward" => for suggestion in round.reversed() { game.agree(suggestion) }
-      else => simulate(only: [], () => { _ = tasks.map_index(2, i => game.agree(round[i])) })
+      "in order" => for suggestion in round { game.agree(suggestion.terms) }
+      "backward" => for suggestion in round.reversed() { game.agree(suggestion.terms) }
+      else => simulate(only: [], () => { _ = tasks.map_index(2, i => game.agree(round[i].terms)) })
     }
 
     after = game.margins()
@@ -879,6 +879,70 @@ test "the outlook and forecasts charge a field for its cheapest way of plowing" 
     game = long_dale(four_players())
     expect game.margins() == [5_241, 5_239, 4_201, 4_463]
     expect game.forecast(game.offer(0, Terms { moves: two_way().moves })) == [-15, 105]
+  })
+}
+
+// ## What one swap does to another
+
+// These two are for Long Dale. After the second, strip 4 is worth less to farm 2.
+fn sale_of_strip_4() -> Terms {
+  Terms { moves: [give(4, 1, 2), give(38, 2, 1)], rents: [pay(2, 1, 407)] }
+}
+
+fn loss_of_its_neighbors() -> Terms {
+  Terms { moves: [give(10, 2, 3), give(11, 2, 3), give(39, 3, 2)] }
+}
+
+test "a swap stays open when another leaves it worth as much" with scenarios {
+  with_server(() => {
+    game = long_dale(four_players())
+    offer = game.offer(2, sale_of_strip_4())
+    expect game.forecast(offer) == [253, 253]
+    game.agree(Terms { moves: [give(21, 2, 3), give(59, 3, 2)] })
+    expect game.status(offer) == "open" and game.forecast(offer) == [253, 253]
+    expect game.consent(1, offer).text_at("status") == "agreed"
+  })
+}
+
+test "a swap lapses when another makes it worth less to its proposer" with scenarios {
+  with_server(() => {
+    game = long_dale(four_players())
+    offer = game.offer(2, sale_of_strip_4())
+    game.agree(loss_of_its_neighbors())
+    weighed = game.agent.post("{game.path}/forecast", json.encode(sale_of_strip_4()))
+    expect weighed.int_at("changes.1.margin") == -27
+    expect game.status(offer) == "lapsed"
+    expect refusal(game.consent(1, offer)) == (409, "not_open")
+
+    kill()
+    start([])
+    expect refusal(game.consent(1, offer)) == (409, "not_open")
+  })
+}
+
+test "a swap lapses only if the farm that it's worth less to has consented" with scenarios {
+  with_server(() => {
+    game = long_dale(four_players())
+    offer = game.offer(0, Terms { ..three_way(), rents: [pay(0, 1, 113), pay(2, 1, 181)] })
+    expect game.forecast(offer) == [258, 257, 257]
+    farm = each(1, 2)
+    expect game.consent(farm, offer).status() == 200
+    game.agree(loss_of_its_neighbors())
+    if farm == 2 {
+      expect game.status(offer) == "lapsed"
+    } else {
+      expect game.status(offer) == "open" and game.forecast(offer) == [258, 257, 42]
+      expect game.agent.get(offer).json_at("consents") == "[0,1]"
+    }
+  })
+}
+
+test "a swap lapses when another takes away a way in that it needs" with scenarios {
+  with_server(() => {
+    game = long_dale(four_players())
+    offer = game.offer(2, Terms { moves: [give(34, 2, 3)] })
+    game.agree(Terms { moves: [give(32, 3, 1)] })
+    expect game.status(offer) == "lapsed"
   })
 }
 
