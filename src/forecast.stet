@@ -46,3 +46,15 @@ pub fn effects(terms: Terms, game: Game) -> List<Effect> {
     }
   })
 }
+
+// The terms are possible in both games, and are forecast to do no less for these farms in the
+// later.
+pub spec fn keeps_its_worth(terms: Terms, farms: [FarmId], before: Game, after: Game) -> Bool {
+  opaque
+
+  terms.are_possible(before)
+    and terms.are_possible(after)
+    and if effects(terms, before) returns was and effects(terms, after) returns now {
+      every i, effect in now { not farms.has(effect.farm) or effect.margin >= was[i].margin }
+    }
+}

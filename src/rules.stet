@@ -164,6 +164,24 @@ fn in_full(before: State, after: State) -> Bool {
   })
 }
 
+// If a swap is left open when strips change hands, it's worth as much as it was to each farm that
+// has consented to it. This one is only proved, since testing it would mean forecasting them again.
+spec fn open_swaps_keep_their_worth(before: State, after: State) -> Bool {
+  every key: (Text, Text) {
+    if before.games.row(key.0) is some(was)
+        and after.games.row(key.0) is some(now)
+        and contents(now).leases != contents(was).leases {
+      is_settled_or_keeps_its_worth(after.swaps.row(key), contents(was), contents(now))
+    }
+  }
+}
+
+spec fn is_settled_or_keeps_its_worth(row: Private<Swap>?, was: Game, now: Game) -> Bool {
+  stored = row else return true
+  swap = contents(stored)
+  swap.status is not :open or forecast.keeps_its_worth(swap.terms, swap.consents, was, now)
+}
+
 // A consent is carried over only while the terms stay the same.
 fn own_consent(before: State, after: State, user_id: Str) -> Bool {
   after.swaps.all_changes(before.swaps, ((id, _), old_row, new_row) => {

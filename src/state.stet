@@ -7,6 +7,7 @@ import server/private_rows { Private }
 import server/saved_state { Tx }
 import server/store
 import ./books { Weather }
+import ./forecast
 import ./game { Game }
 import ./rents
 import ./season { Report }
@@ -293,6 +294,7 @@ pub State is saved_state.Stored {
     tx.guard_rule("strips and rents change only by an agreed swap", only_by_swap(before, after))
     if not tx.skips_proof {
       proved require every_change_has_a_swap(before, after)
+      proved require open_swaps_keep_their_worth(before, after)
       proved require new_reports_are_true(before, after)
     }
 
