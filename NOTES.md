@@ -19,6 +19,7 @@ None.
 13. Once a swap is agreed, declined or lapsed, its terms never change.
 14. If I send anything but a bare consent, I'm held only to rents that I named.
 15. A field never takes more turns than its strips would apart.
+16. If another swap makes one that I've consented to worth less to me, it can no longer be agreed.
 
 ## Other rules
 - Anyone who signs up may be an agent. The quotas are for each account, so they don't stop a stranger from filling the server.
@@ -30,8 +31,8 @@ None.
 - Everyone in a game sees all of it, including other farms' proposals.
 - A game needn't be full. A vacant farm is worked and reported as usual, and a swap that names it waits for its player.
 - An agreed swap counts for the whole of the season that's under way.
-- An open swap lapses when the season ends, when another swap moves one of its strips, or when a party deletes their account.
-- If another swap has taken away a way in that an open one needs, consent to it and a change of its rent are refused, but it stays open.
+- A swap's worth is compared only with what it was just before another is agreed. So it lapses even if it's still a gain, or still worth more than when it was proposed.
+- Saved games may have open swaps that an older build didn't make lapse. One that had lost worth stays open until it loses more, or the season ends. One that lacks a way in is refused consent and a change of rent, and lapses when the next swap is agreed.
 - A change of rent drops every consent but the proposer's. They don't come back if the old rent does.
 - Two lists of rents are the same only if they have the same rents in the same order. Sending a swap's own rents again isn't a change, and drops no consent.
 - A change of rent is refused first for who sent it, then for a swap that isn't open, then for its body, then as a proposal's terms would be, and last for its parties. A proposer that would leave itself out gets `parties_changed`, and not `not_a_party`.

@@ -1,6 +1,6 @@
 // Proofs that swaps with no farm in common don't affect each other. Such a round is still one if
 // it's shuffled, so they cover every order in which suggestions could be agreed.
-import ./forecast { effects, outlook }
+import ./forecast { effects, keeps_its_worth, outlook }
 import ./game { Game }
 import ./swap { Terms }
 import ./valley { FarmId, StripId, Valley }
@@ -29,13 +29,16 @@ pub spec fn leads_to(terms: Terms, before: Game, after: Game) -> Bool {
 pub proof fn rest_can_be_agreed(round: [Terms], games: [Game], later: Size) {
   require is_under_way(round, games), games.size - 1 <= later < round.size
   claim round[later].are_possible(games[games.size - 1])
-  claim every i in 0..games.size - 1 { not round[later].shares_strip_with(round[i]) }
+  claim every i in 1..games.size {
+    keeps_its_worth(round[later], round[later].parties(), games[i - 1], games[i])
+  }
 
   last = games.size - 1
   if last > 0 {
     rest_can_be_agreed(round, games[..last], later)
     rest_can_be_agreed(round, games[..last], last - 1)
     stays_possible(round[last - 1], round[later], games[last - 1], games[last])
+    stays_worth_as_much(round[last - 1], round[later], games[last - 1], games[last])
   }
 }
 
@@ -114,13 +117,35 @@ proof fn changes_alike(terms: Terms, a: Game, a_after: Game, b: Game, b_after: G
   claim fares_alike(a_after, b_after, farm)
 }
 
+proof fn stays_worth_as_much(first: Terms, second: Terms, before: Game, after: Game) {
+  require first.were_carried_out(before, after), second.is_apart_from(first)
+  require second.are_possible(before), second.are_possible(after)
+  claim keeps_its_worth(second, second.parties(), before, after)
+
+  unfold keeps_its_worth(second, second.parties(), before, after)
+  if second.applied_to(before) returns alone and second.applied_to(after) returns both {
+    prove every farm: FarmId {
+      if second.names(farm) {
+        fares_alike(before, after, farm)
+          and fares_alike(alone, both, farm)
+          and identical(before.leases.held_by(farm), after.leases.held_by(farm))
+          and identical(alone.leases.held_by(farm), both.leases.held_by(farm))
+      }
+    } by {
+      skips_bystander(first, before, after, farm)
+      changes_alike(second, before, alone, after, both, farm)
+      holds_same_strips(before, after, farm)
+      holds_same_strips(alone, both, farm)
+    }
+  }
+}
+
 // ## Ways in
 
 proof fn stays_possible(first: Terms, second: Terms, before: Game, after: Game) {
   require leads_to(first, before, after), first.are_possible(before)
   require second.are_possible(before), second.is_apart_from(first)
   claim second.are_possible(after)
-  claim not second.shares_strip_with(first)
 
   unfold first.were_carried_out(before, after)
   unfold first.are_possible(before)

@@ -167,6 +167,8 @@ fn in_full(before: State, after: State) -> Bool {
 // If a swap is left open when strips change hands, it's worth as much as it was to each farm that
 // has consented to it. This one is only proved, since testing it would mean forecasting them again.
 spec fn open_swaps_keep_their_worth(before: State, after: State) -> Bool {
+  opaque
+
   every key: (Text, Text) {
     if before.games.row(key.0) is some(was)
         and after.games.row(key.0) is some(now)

@@ -7,7 +7,7 @@ import server/private_rows { Private }
 import server/saved_state { Tx }
 import server/store
 import ./books { Weather }
-import ./forecast
+import ./forecast { Baseline }
 import ./game { Game }
 import ./rents
 import ./season { Report }
@@ -123,6 +123,7 @@ pub fn State.add_consent(
     every_change_has_a_swap(old self, self)
   }
 
+  claim open_swaps_keep_their_worth(old self, self)
   claim if succeeds {
     seen == swap.terms.rents or (seen is none and not swap.has_changed_rents)
   }
@@ -137,11 +138,7 @@ pub fn State.add_consent(
   if has_lost_a_party(swap.terms, game, accounts) { fail Refusal.not_open(:lapsed) }
 
   @save_swap(game_id, id, answered)
-  if answered.status is :agreed {
-    @save_holdings(game_id, swapped)
-    @lapse_swaps(game_id, :moving_a_strip_of(answered.terms))
-  }
-
+  if answered.status is :agreed { @save_holdings(game_id, swapped) }
   answered
 }
 
@@ -155,10 +152,13 @@ fn has_lost_a_party(terms: Terms, game: Game, accounts: Members) -> Bool {
   }
 }
 
-// Saves just the leases and the rents, since a player's copy of a game has no invitation.
+// Saves just the leases and the rents, since a player's copy of a game has no invitation. The open
+// swaps that this spoils lapse.
 fn State.save_holdings(edit self, id: Str, swapped: Game) {
-  saved = @game(id) else panic("a swap's game exists")
-  @save_game(id, Game { ..saved, leases: swapped.leases, rent_roll: swapped.rent_roll })
+  before = @game(id) else panic("a swap's game exists")
+  after = Game { ..before, leases: swapped.leases, rent_roll: swapped.rent_roll }
+  @save_game(id, after)
+  @lapse_swaps(id, :spoiled_between(Baseline(before), Baseline(after)))
 }
 
 // Saves the end of a season, with its report. These claims are for the rules' proofs too.
@@ -196,12 +196,12 @@ pub fn State.end_season(
 }
 
 // Which of a game's open swaps can no longer stand.
-pub type Lapsing = all | moving_a_strip_of(Terms) | with_party(FarmId)
+pub type Lapsing = all | spoiled_between(Baseline, Baseline) | with_party(FarmId)
 
 fn Lapsing.covers(self, swap: Swap) -> Bool {
   match self {
     :all => true
-    :moving_a_strip_of(terms) => swap.terms.shares_strip_with(terms)
+    :spoiled_between(before, after) => forecast.is_spoiled(swap.terms, swap.consents, before, after)
     :with_party(farm) => swap.terms.parties().has(farm)
   }
 }
@@ -229,7 +229,9 @@ pub fn State.lapse_swaps(edit self, game_id: Str, which: Lapsing) {
 }
 
 spec fn is_due_to_lapse(row: Private<Swap>?, which: Lapsing) -> Bool {
-  row is some(stored) and contents(stored).status is :open and which.covers(contents(stored))
+  row is some(stored)
+    and contents(stored).status is :open
+    and not (which.covers(contents(stored)) returns _ and not which.covers(contents(stored)))
 }
 
 // Only that game's swaps may have lapsed.

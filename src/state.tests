@@ -197,6 +197,19 @@ fn State.consent(edit self, id: Str, farm: FarmId) -> Swap {
   )
 }
 
+// An older build left such swaps open, so saved games may have them.
+test "a swap that already lacks a way in lapses at the next, even if that gives it one" {
+  column: List<Size> = [0, 4, 6]
+  game = Terms { moves: column.map(strip => give(strip, 0, 2)) }.applied_to(new_game())
+  next = Terms { moves: each([give(3, 0, 2)], column.map(strip => give(strip, 2, 0))) }
+  var state = State {}
+  state.add_game("g", game)
+  state.add_swap("g", "stuck", Swap.propose(0, Terms { moves: [give(5, 1, 0)] }, new_game()))
+  state.add_swap("g", "next", Swap.propose(0, next, game))
+  expect state.consent("next", 2).status is :agreed
+  expect state.swap("stuck").status is :lapsed
+}
+
 // What each farm that has consented would gain, or none if the swap isn't possible.
 fn model_worth(swap: Swap, game: Game) -> List<Int>? {
   changes = forecast.effects(swap.terms, game) catch _ { return none }

@@ -47,11 +47,6 @@ pub fn Terms.has_same_parties(self, other: Terms) -> Bool {
   ours.all(farm => theirs.has(farm)) and theirs.all(farm => ours.has(farm))
 }
 
-pub fn Terms.shares_strip_with(self, other: Terms) -> Bool {
-  strips = Set.of(@moves.map(move => move.strip))
-  other.moves.any(move => strips.has(move.strip))
-}
-
 pub type Refusal =
   | game_over
   | no_moves
@@ -212,7 +207,7 @@ pub fn Swap.consent(edit self, farm: FarmId, edit game: Game, seen: Rents? = non
 
   if not is_for_these_rents { fail Refusal.rents_changed }
 
-  // Another swap may have taken away a way in since this one was proposed.
+  // The game may have changed since this swap was proposed.
   swapped = @terms.applied_to(game)
   @consents.push_unique(farm)
   if @terms.parties().all(party => @consents.has(party)) {
