@@ -946,6 +946,42 @@ test "a swap lapses when another takes away a way in that it needs" with scenari
   })
 }
 
+test "when a consent races with a swap that would spoil it, it's never agreed at a loss"
+    with scenarios {
+  with_server(() => {
+    game = long_dale(four_players())
+    offers = [game.offer(2, sale_of_strip_4()), game.offer(2, loss_of_its_neighbors())]
+    statuses =
+      simulate(only: [], () => tasks.map_index(2, i => game.consent([1, 3][i], offers[i]).status()))
+
+    // Each makes the other worth less to farm 2.
+    expect statuses.sorted() == [200, 409]
+    for i, offer in offers {
+      expect game.status(offer) == if statuses[i] == 200 { "agreed" } else { "lapsed" }
+    }
+  })
+}
+
+test "whatever fails, a swap is never saved without the lapses that it causes" with scenarios {
+  with_server(() => {
+    game = long_dale(four_players())
+    (offer, other) = (game.offer(2, sale_of_strip_4()), game.offer(2, loss_of_its_neighbors()))
+    _ = simulate(() => game.consent(3, other))
+    expect game.status(offer) == if game.status(other) == "agreed" { "lapsed" } else { "open" }
+  })
+}
+
+test "swaps suggested together can all be open at once" with scenarios {
+  with_server(() => {
+    game = long_dale(four_players())
+    round = game.suggestions("together=true").map(found => copy found.terms)
+    offers = round.map(terms => game.offer(terms.parties()[0], terms))
+    for i in each([0, 1], [1, 0]) {
+      expect game.consent(round[i].parties()[1], offers[i]).text_at("status") == "agreed"
+    }
+  })
+}
+
 // ## Seasons
 
 fn Match.close(self, number: Int) -> Reply { @agent.post("{@path}/seasons/{number}/close", "") }

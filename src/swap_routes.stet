@@ -21,7 +21,12 @@ pub fn add_routes(edit router: http.Router<Text>) {
   router.read("GET /games/:id/swaps", list)
   router.read("GET /games/:id/swaps/:swap_id", show)
   router.write("PUT /games/:id/swaps/:swap_id/rents", change_rents)
-  router.write("POST /games/:id/swaps/:swap_id/consent", consent)
+
+  // The last consent weighs every open swap again, and there may be 600 that each move most strips.
+  router.with(http.Options { cpu: 3s }, group => {
+    group.write("POST /games/:id/swaps/:swap_id/consent", consent)
+  })
+
   router.write("POST /games/:id/swaps/:swap_id/decline", decline)
   router.read("GET /games/:id/outlook", show_outlook)
   router.read("POST /games/:id/forecast", forecast_terms)

@@ -1,6 +1,7 @@
 // Plays the largest game on the built server, with real sockets and files: 30 farms, which swap all
 // 450 strips at once in each of 100 seasons. Every other swap is changed to have 100 rents. It
-// first times the suggestions for that game. PROGRAM is the server's path, and URL its address.
+// first times the suggestions for that game, and agrees a swap while the most others are open.
+// PROGRAM is the server's path, and URL its address.
 import exec
 import json { Json }
 import settings
@@ -11,6 +12,7 @@ const farm_count = 30
 const season_count = 100
 const highest_rent = 1_000_000
 const most_rents = 100
+const most_open_proposals = 20
 
 data Login is Json { name: Text, password: Text }
 data Joined is Json { token: Text }
@@ -20,7 +22,7 @@ data Move { strip: Int, from: Int, to: Int }
 data Rent { payer: Int, payee: Int, amount: Int }
 data Terms is Json { moves: List<Move>, rents: List<Rent> }
 data Rents is Json { rents: List<Rent> }
-data Swap is Json { id: Text }
+data Swap is Json { id: Text, status: Text }
 data Suggestion { terms: Terms }
 data Suggestions is Json { suggestions: List<Suggestion> }
 data Account { rent: Int, margin: Int }
@@ -76,17 +78,48 @@ fn time_suggestions(game_id: Str, player: web.Client) {
   if found.suggestions.size != 200 { panic("suggestions are missing") }
 }
 
-fn main() {
-  var server = start()
-  agent = sign_up("agent")
+fn new_game(agent: web.Client, players: [web.Client], seed: Int) -> Game {
   setup = json.object().put("name", "Dale").put("farms", farm_count).put("seasons", season_count)
-  game = agent.post_json<Game>("/games", setup.finish())
-  players = List.filled_by(farm_count, farm => sign_up("player{farm}"))
+  game = agent.post_json<Game>("/games", setup.put("seed", seed).finish())
   for player in players {
     invited = json.object().put("invitation", game.invitation).finish()
     _ = player.post_json<Game>("/games/{game.id}/players", invited)
   }
 
+  game
+}
+
+// Each farm makes as many proposals as it may, to take over every strip but the first. Then that
+// one changes hands, so all of them are weighed again. The first strip mustn't be a way in to
+// another.
+fn agree_among_open_swaps(game: Game, players: [web.Client]) {
+  spare = game.strips[0]
+  for farm, player in players {
+    wanted = game.strips[1..].filter(strip => strip.tenant != farm)
+    moves = wanted.map(strip => Move { strip: strip.id, from: strip.tenant, to: farm })
+    terms = json.encode(Terms { moves, rents: [] })
+    for _ in 0..most_open_proposals - Int(farm == spare.tenant) {
+      _ = player.post_json<Swap>("/games/{game.id}/swaps", terms)
+    }
+  }
+
+  move = Move { strip: spare.id, from: spare.tenant, to: (spare.tenant + 1) % farm_count }
+  offer = players[move.from].post_json<Swap>("/games/{game.id}/swaps", json.encode(Terms {
+    moves: [move],
+    rents: [],
+  }))
+
+  answered = players[move.to].post_json<Swap>("/games/{game.id}/swaps/{offer.id}/consent", `{}`)
+  if answered.status != "agreed" { panic("the swap wasn't agreed") }
+}
+
+fn main() {
+  var server = start()
+  agent = sign_up("agent")
+  players = List.filled_by(farm_count, farm => sign_up("player{farm}"))
+  agree_among_open_swaps(new_game(agent, players, seed: 1), players)
+
+  game = new_game(agent, players, seed: Random.below(1 << 48))
   time_suggestions(game.id, players[0])
 
   var total_margin = 0
