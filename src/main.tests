@@ -145,6 +145,21 @@ test "a deleted account leaves its farm vacant, and ends the games that it ran" 
   })
 }
 
+// ## Deleting an account
+
+test "a wrong password deletes nothing, even just after logging in" with scenarios {
+  with_server(() => {
+    game = Match("dale")
+    expect game.agent.call("DELETE", "/me", `{"password":"wrong password"}`).status() == 403
+    wait(1m)
+    expect game.show().status() == 200
+
+    expect game.players[0].delete("/me").status() == 204
+    expect game.agent.call("DELETE", "/me", `{"password":"dale-agent password"}`).status() == 204
+    expect game.show().status() == 401
+  })
+}
+
 // ## Swaps
 
 data ShownStrip is json.Json {
