@@ -160,6 +160,28 @@ test "a wrong password deletes nothing, even just after logging in" with scenari
   })
 }
 
+type MinutesSinceLogin = Int where 0 <= it <= 20
+
+test "whatever is sent as a password, and whenever, only the right one deletes an account" (
+  minutes: MinutesSinceLogin,
+  guess: Text,
+  value: json.Sample,
+) with scenarios {
+  with_server(() => {
+    ann = sign_up("ann")
+    wait(1m * minutes)
+    for sent in [json.quote(guess), value.tree().root().json()] {
+      if sent == "null" or sent == `"ann password"` { continue }
+      expect refusal(ann.call("DELETE", "/me", `{"password":` + sent + `}`))
+        == (403, "bad_password")
+    }
+
+    expect refusal(ann.call("DELETE", "/me", "password={guess.percent_encode()}x", :form))
+      == (403, "bad_password")
+    expect ann.call("DELETE", "/me", `{"password":"ann password"}`).status() == 204
+  })
+}
+
 // ## Swaps
 
 data ShownStrip is json.Json {
