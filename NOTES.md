@@ -20,6 +20,7 @@ None.
 14. If I send anything but a bare consent, I'm held only to rents that I named.
 15. A field never takes more turns than its strips would apart.
 16. If another swap makes one that I've consented to worth less to me, it can no longer be agreed.
+17. A wrong password never deletes an account.
 
 ## Other rules
 - Anyone who signs up may be an agent. The quotas are for each account, so they don't stop a stranger from filling the server.
@@ -44,7 +45,7 @@ None.
 - A margin may be negative. Nobody goes bankrupt.
 - Farms with equal gains are listed in the order of their numbers.
 - A player who deletes their account leaves their farm vacant, with its strips and rents, for anyone with the invitation. An agent's games are deleted with their account. Games are cleared one at a time just afterward, and until its turn a game still shows the swaps as open and holds the farm.
-- Deleting an account takes its `password`, unless the caller logged in during the last ten minutes.
+- In a request to delete an account, a `password` of null counts as left out. One that's blank or isn't text is wrong. A body that can't be read gets 400 or 415, and deletes nothing.
 - An agent keeps at most 100 games, with names of up to 100 characters. A farm has at most 20 open proposals, and 500 in a game, counting its earlier players'. A swap has at most 100 rents, each of 1 to 1,000,000 crowns.
 - A farm is left out of suggestions from the moment that its player's account is deleted.
 - Suggestions take no account of the quotas, so a party with a proposal to spare has to propose one.

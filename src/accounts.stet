@@ -1,4 +1,6 @@
 // Signing up, logging in and leaving.
+import error
+import json
 import server/account
 import server/http { Anyone, NoLimit, Request, Response, SignedIn }
 import server/members
@@ -36,8 +38,19 @@ fn log_out(caller: SignedIn<Text>, request: Request) -> Response {
   members.log_out(request, caller, database)
 }
 
-// Ten minutes after logging in, a member has to send their password to do this.
-fn leave(caller: SignedIn<Text>, request: Request) -> Response {
+// A password that's sent has to be right. For ten minutes after logging in, it can be left out.
+fn leave(caller: SignedIn<Text>, request: Request, body: http.Body) -> Response {
   password = account.password_if_sent(request)
-  members.delete_account(request, caller, password, database, password_grace: 600s)
+  if password is none and has_password(body) {
+    fail error.forbidden("The password has to be text.", code: "bad_password")
+  }
+
+  password_grace = if password is none { 600s } else { 0s }
+  members.delete_account(request, caller, password, database, password_grace)
+}
+
+// `password_if_sent` overlooks one that isn't text, such as a number.
+fn has_password(body: http.Body) -> Bool {
+  sent = json.parse(body.bytes) catch _ { return false }
+  sent.at("password").has_value()
 }

@@ -150,13 +150,26 @@ test "a deleted account leaves its farm vacant, and ends the games that it ran" 
 test "a wrong password deletes nothing, even just after logging in" with scenarios {
   with_server(() => {
     game = Match("dale")
-    expect game.agent.call("DELETE", "/me", `{"password":"wrong password"}`).status() == 403
+    for body in [`{"password":"wrong password"}`, `{"password":""}`, `{"password":12345678}`] {
+      expect game.agent.call("DELETE", "/me", body).status() == 403
+    }
+
     wait(1m)
     expect game.show().status() == 200
 
     expect game.players[0].delete("/me").status() == 204
     expect game.agent.call("DELETE", "/me", `{"password":"dale-agent password"}`).status() == 204
     expect game.show().status() == 401
+  })
+}
+
+test "the password can be left out for just ten minutes" with scenarios {
+  with_server(() => {
+    (ann, bo) = (sign_up("ann"), sign_up("bo"))
+    wait(9m)
+    expect ann.delete("/me").status() == 204
+    wait(2m)
+    expect bo.delete("/me").status() == 403
   })
 }
 
