@@ -106,6 +106,17 @@ test "when four people race for three farms, each farm gets one" with scenarios 
   })
 }
 
+test "someone who can't take a farm is told why" with scenarios {
+  with_server(() => {
+    game = long_dale(four_players())
+    (newcomer, player) = (game.join(sign_up("newcomer")), game.join(game.players[0]))
+    expect refusal(newcomer) == (409, "no_vacant_farm")
+    expect newcomer.text_at("message") == "Every farm in this game already has a player."
+    expect refusal(player) == (409, "already_in_game")
+    expect player.text_at("message") == "You're already in this game, so you can't take a farm."
+  })
+}
+
 test "the map labels each strip with its tenant, and escapes the game's name" with scenarios {
   with_server(() => {
     agent = sign_up("agent")
