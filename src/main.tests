@@ -662,7 +662,13 @@ fn Match.rises_since(self, before: [Int]) -> List<Int> {
   List.filled_by(after.size, farm => after[farm] - before[farm])
 }
 
-fn refusal(reply: Reply) -> (Int, Text) { (Int(reply.status()), reply.text_at("error")) }
+// An error that's given no message sends its code again.
+fn is_explained(body: Str) -> Bool { json.parse(body).at("message").text().words().count() >= 3 }
+
+fn refusal(reply: Reply) -> (Int, Text) {
+  expect is_explained(reply.body)
+  (Int(reply.status()), reply.text_at("error"))
+}
 
 // These two are for Long Dale.
 fn two_way() -> Terms {
@@ -1247,6 +1253,22 @@ test "an outsider is sent the same replies whether or not a game exists" with sc
     replies = outsiders.map(outsider => game.probe(outsider, offer, terms))
     expect game.agent.delete(game.path).status() == 204
     expect outsiders.map(outsider => game.probe(outsider, offer, terms)) == replies
+  })
+}
+
+test "whoever is refused, and at whatever stage of a game, they're told why" with scenarios {
+  with_server(() => {
+    game = Match("dale")
+    (offer, terms) = (game.offer(0, game.ring()), json.encode(game.ring()))
+    for number in 1..=each(0, 1, 6) { expect game.close(number).status() == 200 }
+
+    // The agent comes last, since their probe deletes the game.
+    for client in [anonymous(), sign_up("stranger")] + game.players + [game.agent] {
+      _ = refusal(game.join(client))
+      for (status, body) in game.probe(client, offer, terms) {
+        expect status < 400 or is_explained(body)
+      }
+    }
   })
 }
 
