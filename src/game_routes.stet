@@ -8,7 +8,7 @@ import server/page
 import server/verbs { Verbs }
 import ./access { Viewer }
 import ./deal { FarmCount }
-import ./game { Game, Name, SeasonCount, Setup }
+import ./game { Game, Name, SeasonCount, SeatRefusal, Setup }
 import ./geometry { Rect }
 import ./map_page
 import ./paging { Page, Wanted }
@@ -78,10 +78,21 @@ data Invited is Json { invitation: Text }
 fn take_farm(caller: SignedIn<Text>, request: Request, id: Str, sent: Invited) -> Response {
   database.write(request, caller, (state, tx) => {
     var game = access.invited_to(state, tx.members, id, sent.invitation)
-    game.seat(tx.user_id) catch refusal { fail error.conflict(code: "{refusal}") }
+    game.seat(tx.user_id) catch refusal { fail explain(refusal) }
     state.save_game(id, game)
     Created(game_view(access.writer_for(state, tx, id), tx.members)).respond()
   })
+}
+
+fn explain(refusal: SeatRefusal) -> error.Error {
+  match refusal {
+    :already_in_game => error.conflict(
+      "You're already in this game, so you can't take a farm.",
+      code: "already_in_game",
+    )
+    :no_vacant_farm =>
+      error.conflict("Every farm in this game already has a player.", code: "no_vacant_farm")
+  }
 }
 
 data FarmView { id: FarmId, player: Text?, yard: Rect }
