@@ -1,7 +1,7 @@
 # Notes
 
 ## Open questions about the spec
-None.
+- Should the swaps that are open in a saved game lapse when this build first starts? They don't, since the ticket only has a swap lapse when another is agreed. But one may already have lost worth under the older build, and the cheaper plowing changes forecasts too. With 4 farms and seed 3, 49: 0→1 and 6: 1→0 at a rent of 250 was worth 233 to farm 1, and now loses it 145. Any party can still decline such a swap, and it lapses when the season ends.
 
 ## Rules that must always hold
 1. A swap happens in full or doesn't happen at all.
@@ -33,7 +33,7 @@ None.
 - A game needn't be full. A vacant farm is worked and reported as usual, and a swap that names it waits for its player.
 - An agreed swap counts for the whole of the season that's under way.
 - A swap's worth is compared only with what it was just before another is agreed. So it lapses even if it's still a gain, or still worth more than when it was proposed.
-- Saved games may have open swaps that an older build didn't make lapse. One that had lost worth stays open until it loses more, or the season ends. One that lacks a way in is refused consent and a change of rent, and lapses when the next swap is agreed.
+- A saved game may have an open swap that already lacks a way in. Consent to it and a change of its rent are refused, and it lapses when the next swap is agreed.
 - A change of rent drops every consent but the proposer's. They don't come back if the old rent does.
 - Two lists of rents are the same only if they have the same rents in the same order. Sending a swap's own rents again isn't a change, and drops no consent.
 - A change of rent is refused first for who sent it, then for a swap that isn't open, then for its body, then as a proposal's terms would be, and last for its parties. A proposer that would leave itself out gets `parties_changed`, and not `not_a_party`.
@@ -42,7 +42,8 @@ None.
 - A yard isn't a way in, and can't be swapped. Driving within a field is free.
 - A saved game is charged by today's rules from the season under way, for its starting strips too. A closed season's report keeps the figures that it had.
 - Harvests, sales and costs are rounded down, field by field.
-- A margin may be negative. Nobody goes bankrupt.
+- A margin may be negative. Nobody goes bankrupt. A farm has to work all of its fields, even one that loses money.
+- Farms 21 apart have nearly the same color on the map. Each strip's label names its tenant.
 - Farms with equal gains are listed in the order of their numbers.
 - A player who deletes their account leaves their farm vacant, with its strips and rents, for anyone with the invitation. An agent's games are deleted with their account. Games are cleared one at a time just afterward, and until its turn a game still shows the swaps as open and holds the farm.
 - In a request to delete an account, a `password` of null counts as left out. One that's blank or isn't text is wrong. A body that can't be read gets 400 or 415, and deletes nothing.

@@ -1,5 +1,7 @@
 # Reviews
 
+These describe the program as it then was. The bug has since been fixed, and the owner has settled every question. README.md and NOTES.md say what holds today.
+
 ## 2027-01-08, at 8917209
 
 One small bug was found. Unless they say otherwise, the examples start from a new game with 4 farms and seed 3, and a player on every farm. "49: 0→1" moves strip 49 from farm 0 to farm 1.

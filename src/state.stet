@@ -228,6 +228,7 @@ pub fn State.lapse_swaps(edit self, game_id: Str, which: Lapsing) {
   }
 }
 
+// A forecast isn't proved to return, so a swap is spared only if `covers` returned false.
 spec fn is_due_to_lapse(row: Private<Swap>?, which: Lapsing) -> Bool {
   row is some(stored)
     and contents(stored).status is :open
