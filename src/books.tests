@@ -1,8 +1,7 @@
-import ./rents { Rent }
-import ./samples { give, small_leases }
+import ./samples { give, pay, small_leases }
 
 test "a farm's account, worked by hand" {
-  rent_roll = RentRoll(3).after([Rent { payer: 0, payee: 2, amount: 40 }])
+  rent_roll = RentRoll(3).after([pay(0, 2, 40)])
   account = farm_accounts(small_leases(), rent_roll, :fair)[0]
 
   // It has 0.6 ha each of loam and sand, in two fields of 18 turns that are 0 m and 90 m away.
@@ -31,7 +30,7 @@ test "a strip that joins a field saves a journey and the finishing turns" {
 }
 
 test "a farm that has let all of its strips lives on its rent" {
-  rent_roll = RentRoll(3).after([Rent { payer: 1, payee: 2, amount: 100 }])
+  rent_roll = RentRoll(3).after([pay(1, 2, 100)])
   account = farm_accounts(small_leases().after([give(2, 2, 1)]), rent_roll, :fair)[2]
   expect account.fields.is_empty() and account.harvest_kg == 0 and account.margin == 100
 }

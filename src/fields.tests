@@ -1,7 +1,7 @@
 import random
 import ./deal { Deal, deal }
 import ./leases { Stranded }
-import ./samples { give, small_leases }
+import ./samples { dealt_game, give, long_dale, small_leases }
 
 test "the small valley's fields, worked by hand" {
   found = survey(small_leases())
@@ -19,9 +19,10 @@ test "a field that's wider than it's long is plowed across its strips" {
   expect turns(side_by_side) == 34 + 8
 }
 
-// The turns that these strips take as one field, in the valley with 4 farms and seed 3.
+// The turns that these strips take as one field.
 fn turns_in_long_dale(strips: [StripId]) -> Int {
-  [field] = survey_farm(deal(4, 3).valley, 0, strips) else panic("they aren't one field")
+  valley = dealt_game(long_dale, players: 0).leases.valley
+  [field] = survey_farm(valley, 0, strips) else panic("they aren't one field")
   field.turns
 }
 

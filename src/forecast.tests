@@ -1,9 +1,8 @@
-import ./rents { Rent }
-import ./samples { give, small_game }
+import ./samples { give, pay, small_game }
 import ./season
 
 test "a forecast is what the season then reports, if the weather is fair" {
-  terms = Terms { moves: [give(2, 2, 1)], rents: [Rent { payer: 1, payee: 2, amount: 100 }] }
+  terms = Terms { moves: [give(2, 2, 1)], rents: [pay(1, 2, 100)] }
   expected = effects(terms, small_game())
   expect expected[1] == Effect {
     farm: 2,

@@ -8,10 +8,11 @@ import server/request_search
 import server/scenarios { Reply, TestClient, anonymous, as_user, kill, start, wait }
 import ./books { Weather }
 import ./forecast { Effect }
+import ./game { Setup }
 import ./geometry { Rect }
 import ./leases { Move }
 import ./rents { Rent }
-import ./samples { give }
+import ./samples { give, long_dale, pay }
 import ./season { Report, Standing }
 import ./suggestions { Suggestion }
 import ./swap { Terms }
@@ -22,26 +23,32 @@ fn sign_up(name: Str) -> TestClient {
   as_user(name).with_login(anonymous().post("/join", "name={name}&password={name}+password", :form))
 }
 
-// A game of three farms. Each player has the farm whose number is their place in the list.
+// Two small games, for tests that need no particular figures.
+const dale = Setup { name: "dale", farms: 3, seasons: 6, seed: 1 }
+const fell = Setup { ..dale, name: "fell" }
+
+// A game on the server. Each player has the farm whose number is their place in the list.
 data Match { path: Text, invitation: Text, agent: TestClient, players: List<TestClient> = [] }
 
-fn Match.without_players(name: Str) -> Match { Match.run_by(sign_up("{name}-agent"), name) }
-
-fn Match.run_by(agent: TestClient, name: Str) -> Match {
-  made =
-    agent.post("/games", json.object().put("name", name).put("farms", 3).put("seed", 1).finish())
-  Match { path: "/games/{made.text_at("id")}", invitation: made.text_at("invitation"), agent }
-}
-
-fn Match.new(name: Str) -> Match {
-  var game = Match.without_players(name)
-  for farm in 0..3 {
-    player = sign_up("{name}-{farm}")
-    expect game.join(player).int_at("your_farm") == farm
-    game.players.push(player)
+fn Match.new(setup: Setup, take agent: TestClient, take players: List<TestClient> = []) -> Match {
+  Setup { name, farms, seasons, seed } = setup
+  body =
+    json.object().put("name", name).put("farms", farms).put("seasons", seasons).put("seed", seed)
+  made = agent.post("/games", body.finish())
+  path = "/games/{made.text_at("id")}"
+  game = Match { path, invitation: made.text_at("invitation"), agent, players }
+  for farm, player in game.players {
+    joined = game.join(player)
+    expect joined.status() == 201 and joined.int_at("your_farm") == farm
   }
 
   game
+}
+
+// Signs up an agent and a player for every farm, and names them after the game.
+fn Match.full(setup: Setup) -> Match {
+  agent = sign_up("{setup.name}-agent")
+  Match(setup, agent, List.filled_by(setup.farms, farm => sign_up("{setup.name}-{farm}")))
 }
 
 fn Match.join(self, client: TestClient) -> Reply {
@@ -59,27 +66,23 @@ test "a game needs a signed-in agent, a name and 2 to 30 farms" with scenarios {
     expect agent.post("/games", `{"name":"","farms":2}`).status() == 400
     expect agent.post("/games", `{"name":"Dale","farms":1}`).status() == 400
     expect agent.post("/games", `{"name":"Dale","farms":31}`).status() == 400
-    expect agent.post("/games", `{"name":"Dale","farms":2}`).int_at("strips.size") == 30
-  })
-}
 
-fn make_game(agent: TestClient, seed: Int, seasons: Int = 6) -> Reply {
-  setup =
-    json.object().put("name", "Dale").put("farms", 2).put("seed", seed).put("seasons", seasons)
-  agent.post("/games", setup.finish())
+    made = agent.post("/games", `{"name":"Dale","farms":2}`)
+    expect made.int_at("strips.size") == 30 and made.int_at("seasons") == 6
+  })
 }
 
 test "the seed chooses the valley" with scenarios {
   with_server(() => {
     agent = sign_up("agent")
-    valleys = [7, 7, 8].map(seed => make_game(agent, seed).json_at("strips"))
+    valleys = [7, 7, 8].map(seed => Match(Setup { ..dale, seed }, agent).show().json_at("strips"))
     expect valleys[0] == valleys[1] and valleys[0] != valleys[2]
   })
 }
 
 test "a farm takes the invitation, which only the agent is shown" with scenarios {
   with_server(() => {
-    (game, ann) = (Match.without_players("dale"), sign_up("ann"))
+    (game, ann) = (Match(dale, sign_up("agent")), sign_up("ann"))
     wrong = ann.post("{game.path}/players", `{"invitation":""}`)
     expect wrong.status() == 404
     expect wrong.body == ann.post("/games/nothing/players", `{"invitation":""}`).body
@@ -97,7 +100,7 @@ test "a farm takes the invitation, which only the agent is shown" with scenarios
 
 test "when four people race for three farms, each farm gets one" with scenarios {
   with_server(() => {
-    game = Match.without_players("dale")
+    game = Match(dale, sign_up("agent"))
     people = ["ann", "bo", "cy", "di"].map(name => sign_up(name))
     replies = simulate(only: [], () => tasks.map_index(4, i => game.join(people[i])))
     seated = replies.filter(reply => reply.status() == 201)
@@ -108,7 +111,7 @@ test "when four people race for three farms, each farm gets one" with scenarios 
 
 test "someone who can't take a farm is told why" with scenarios {
   with_server(() => {
-    game = long_dale(four_players())
+    game = Match.full(long_dale)
     (newcomer, player) = (game.join(sign_up("newcomer")), game.join(game.players[0]))
     expect refusal(newcomer) == (409, "no_vacant_farm")
     expect newcomer.text_at("message") == "Every farm in this game already has a player."
@@ -132,7 +135,7 @@ test "the map labels each strip with its tenant, and escapes the game's name" wi
 
 test "only the agent deletes a game" with scenarios {
   with_server(() => {
-    game = Match("dale")
+    game = Match.full(dale)
     expect game.players[0].delete(game.path).status() == 403
     expect game.agent.delete(game.path).status() == 204
     expect game.show().status() == 404
@@ -141,7 +144,7 @@ test "only the agent deletes a game" with scenarios {
 
 test "a deleted account leaves its farm vacant, and ends the games that it ran" with scenarios {
   with_server(() => {
-    game = Match("dale")
+    game = Match.full(dale)
     strips = game.show().json_at("strips")
     expect game.players[1].delete("/me").status() == 204
     wait(1m)
@@ -160,7 +163,7 @@ test "a deleted account leaves its farm vacant, and ends the games that it ran" 
 
 test "a wrong password deletes nothing, even just after logging in" with scenarios {
   with_server(() => {
-    game = Match("dale")
+    game = Match.full(dale)
     for body in [`{"password":"wrong password"}`, `{"password":""}`, `{"password":12345678}`] {
       expect game.agent.call("DELETE", "/me", body).status() == 403
     }
@@ -234,10 +237,7 @@ fn Match.spare(self, from: Size, to: Size) -> Move {
 
 // Each farm passes a strip to the next, and farm 0 pays farm 2.
 fn Match.ring(self) -> Terms {
-  Terms {
-    moves: [@spare(0, 1), @spare(1, 2), @spare(2, 0)],
-    rents: [Rent { payer: 0, payee: 2, amount: 40 }],
-  }
+  Terms { moves: [@spare(0, 1), @spare(1, 2), @spare(2, 0)], rents: [pay(0, 2, 40)] }
 }
 
 fn Match.propose(self, farm: Size, terms: Terms) -> Reply {
@@ -252,8 +252,6 @@ fn Match.offer(self, farm: Size, terms: Terms) -> Text {
 fn Match.consent(self, farm: Size, offer: Str) -> Reply {
   @players[farm].post("{offer}/consent", "")
 }
-
-fn pay(payer: Size, payee: Size, amount: Int) -> Rent { Rent { payer, payee, amount } }
 
 fn rents_body(owed: List<Rent>) -> Text { json.object().put("rents", owed).finish() }
 
@@ -270,7 +268,7 @@ fn moved(take tenants: List<Size>, moves: [Move]) -> List<Size> {
 
 test "each strip is shown with its neighbors" with scenarios {
   with_server(() => {
-    strips = Match.without_players("dale").strips()
+    strips = Match(dale, sign_up("agent")).strips()
     for strip in strips {
       neighbors = strips.filter(other => other.bounds.adjoins(strip.bounds))
       expect strip.adjoins == neighbors.map(other => other.id)
@@ -293,8 +291,8 @@ fn pages(client: TestClient, path: Str) -> List<List<Text>> {
 
 test "games and swaps are listed a page at a time, oldest first" with scenarios {
   with_server(() => {
-    (game, agent) = (Match("dale"), sign_up("agent"))
-    games = List.filled_by(3, seed => make_game(agent, seed).text_at("id"))
+    (game, agent) = (Match.full(dale), sign_up("agent"))
+    games = List.filled_by(3, _ => Match(dale, agent).show().text_at("id"))
     expect pages(agent, "/games") == [[games[0], games[1]], [games[2]]]
 
     swaps = List.filled_by(3, _ => game.propose(0, game.ring()).text_at("id"))
@@ -304,7 +302,7 @@ test "games and swaps are listed a page at a time, oldest first" with scenarios 
 
 test "no strip moves until the last party consents" with scenarios {
   with_server(() => {
-    game = Match("dale")
+    game = Match.full(dale)
     (before, terms) = (game.tenants(), game.ring())
     offer = game.offer(0, terms)
     expect game.consent(1, offer).json_at("consents") == "[0,1]"
@@ -322,7 +320,7 @@ test "no strip moves until the last party consents" with scenarios {
 test "a consent may name the rents that it's for, and the rest of its body is ignored"
     with scenarios {
   with_server(() => {
-    game = Match("dale")
+    game = Match.full(dale)
     (offer, player) = (game.offer(0, game.ring()), game.players[1])
     refused = game.consent_at(1, offer, [pay(0, 2, 41)])
     expect refused.status() == 409 and refused.text_at("error") == "rents_changed"
@@ -352,7 +350,7 @@ test "a consent may name the rents that it's for, and the rest of its body is ig
 test "terms can be weighed before and after they're proposed, which changes nothing"
     with scenarios {
   with_server(() => {
-    game = Match("dale")
+    game = Match.full(dale)
     (terms, player) = (game.ring(), game.players[1])
     outlook = player.get("{game.path}/outlook")
     weighed = player.post("{game.path}/forecast", json.encode(terms))
@@ -369,7 +367,7 @@ test "terms can be weighed before and after they're proposed, which changes noth
 
 test "the invitation is the same after a swap and a season" with scenarios {
   with_server(() => {
-    game = Match("dale")
+    game = Match.full(dale)
     expect game.consent(1, game.offer(0, Terms { moves: [game.spare(0, 1)] })).status() == 200
     expect game.close(1).status() == 200
     expect game.show().text_at("invitation") == game.invitation
@@ -378,7 +376,7 @@ test "the invitation is the same after a swap and a season" with scenarios {
 
 test "a farm's next player isn't held to the last one's consent" with scenarios {
   with_server(() => {
-    game = Match("dale")
+    game = Match.full(dale)
     (before, offer) = (game.tenants(), game.offer(0, Terms { moves: [game.spare(0, 1)] }))
     expect game.players[0].delete("/me").status() == 204
     wait(1m)
@@ -391,19 +389,14 @@ test "a farm's next player isn't held to the last one's consent" with scenarios 
 // Games are cleared of a deleted account one at a time, oldest first. Giving it some games before
 // the one under test leaves time for a request to get in ahead of that.
 fn add_older_games(client: TestClient) {
-  for _ in 0..10 {
-    expect client.post("/games", `{"name":"Fell","farms":2}`).status() == 201
-  }
+  for _ in 0..10 { _ = Match(fell, client) }
 }
 
 test "a consent doesn't outlast its account, even for a moment" with scenarios {
   with_server(() => {
     ann = sign_up("ann")
     add_older_games(ann)
-    var game = Match.without_players("dale")
-    game.players = [ann, sign_up("bo")]
-    for player in game.players { expect game.join(player).status() == 201 }
-
+    game = Match(dale, sign_up("agent"), [ann, sign_up("bo")])
     (before, offer) = (game.tenants(), game.offer(0, Terms { moves: [game.spare(0, 1)] }))
     expect ann.delete("/me").status() == 204
     expect game.consent(1, offer).status() == 409
@@ -416,15 +409,8 @@ test "a deleted account calls off just the swaps that name its farm" with scenar
   with_server(() => {
     cy = sign_up("cy")
     add_older_games(cy)
-    var game = Match.without_players("dale")
-    game.players = [sign_up("ann"), sign_up("bo"), cy]
-    for player in game.players { expect game.join(player).status() == 201 }
-
-    paid_by_cy = Terms {
-      moves: [game.spare(1, 0)],
-      rents: [Rent { payer: 2, payee: 1, amount: 5 }],
-    }
-
+    game = Match(dale, sign_up("agent"), [sign_up("ann"), sign_up("bo"), cy])
+    paid_by_cy = Terms { moves: [game.spare(1, 0)], rents: [pay(2, 1, 5)] }
     (named, unnamed) =
       (game.offer(0, paid_by_cy), game.offer(0, Terms { moves: [game.spare(0, 1)] }))
     expect cy.delete("/me").status() == 204
@@ -437,7 +423,7 @@ test "an invitation doesn't outlast its agent's account, even for a moment" with
   with_server(() => {
     (agent, ann) = (sign_up("agent"), sign_up("ann"))
     add_older_games(agent)
-    game = Match.run_by(agent, "dale")
+    game = Match(dale, agent)
     expect agent.delete("/me").status() == 204
     expect game.join(ann).status() == 404
   })
@@ -445,7 +431,7 @@ test "an invitation doesn't outlast its agent's account, even for a moment" with
 
 test "a player in another game can't see or answer a swap" with scenarios {
   with_server(() => {
-    (game, other) = (Match("dale"), Match("fell"))
+    (game, other) = (Match.full(dale), Match.full(fell))
     offer = game.offer(0, game.ring())
     for path in [offer, offer.replace(game.path, other.path)] {
       expect other.players[1].get(path).status() == 404
@@ -457,7 +443,7 @@ test "a player in another game can't see or answer a swap" with scenarios {
 
 test "a swap has at most 100 rents, each of 1 to 1,000,000 crowns" with scenarios {
   with_server(() => {
-    game = Match("dale")
+    game = Match.full(dale)
     moves = json.encode([game.spare(0, 1)])
     for (count, amount, status) in [
       (100, 1_000_000, 201),
@@ -475,7 +461,7 @@ test "a swap has at most 100 rents, each of 1 to 1,000,000 crowns" with scenario
 
 test "a swap that would strand a strip is refused, and says which" with scenarios {
   with_server(() => {
-    game = Match("dale")
+    game = Match.full(dale)
     back = game.strips().first_where(strip => strip.way_in.size == 2) else panic("no back strip")
     front = give(back.way_in[0], back.tenant, (back.tenant + 1) % 3)
     refused = game.propose(back.tenant, Terms { moves: [front] })
@@ -486,7 +472,7 @@ test "a swap that would strand a strip is refused, and says which" with scenario
 
 test "when two farms race for one strip, one gets it and the other swap lapses" with scenarios {
   with_server(() => {
-    game = Match("dale")
+    game = Match.full(dale)
     (before, moves) = (game.tenants(), [game.spare(0, 1), game.spare(0, 2)])
     offers = moves.map(move => game.offer(0, Terms { moves: [move] }))
     unrelated = game.offer(1, Terms { moves: [game.spare(1, 2)] })
@@ -502,7 +488,7 @@ test "when two farms race for one strip, one gets it and the other swap lapses" 
 
 test "when the last consent races with backing out, just one of them counts" with scenarios {
   with_server(() => {
-    game = Match("dale")
+    game = Match.full(dale)
     (before, move) = (game.tenants(), game.spare(0, 1))
     offer = game.offer(0, Terms { moves: [move] })
     answers = ["decline", "consent"]
@@ -517,7 +503,7 @@ test "when the last consent races with backing out, just one of them counts" wit
 
 test "whatever fails, a swap is saved whole or not at all" with scenarios {
   with_server(() => {
-    game = Match("dale")
+    game = Match.full(dale)
     (before, terms) = (game.tenants(), game.ring())
     offer = game.offer(0, terms)
     replies = simulate(() => tasks.map_index(2, i => game.consent(i + 1, offer)))
@@ -532,18 +518,6 @@ test "whatever fails, a swap is saved whole or not at all" with scenarios {
 }
 
 // ## Suggestions
-
-// A game of four farms, which these people play.
-fn long_dale(take players: List<TestClient>) -> Match {
-  agent = sign_up("agent")
-  made = agent.post("/games", `{"name":"Long Dale","farms":4,"seasons":1,"seed":3}`)
-  path = "/games/{made.text_at("id")}"
-  game = Match { path, invitation: made.text_at("invitation"), agent, players }
-  for player in game.players { expect game.join(player).status() == 201 }
-  game
-}
-
-fn four_players() -> List<TestClient> { List.filled_by(4, farm => sign_up("player-{farm}")) }
 
 fn Match.ask(self, options: Str) -> Reply { @players[0].get("{@path}/suggestions?{options}") }
 
@@ -567,7 +541,7 @@ fn Match.agree(self, terms: Terms) {
 test "a suggestion has terms to propose and their forecast, and open swaps don't affect it"
     with scenarios {
   with_server(() => {
-    game = long_dale(four_players())
+    game = Match.full(long_dale)
     reply = game.agent.get("{game.path}/suggestions")
     terms = reply.json_at("suggestions.0.terms")
     expect reply.int_at("suggestions.size") == 10
@@ -585,7 +559,7 @@ test "a suggestion has terms to propose and their forecast, and open swaps don't
 
 test "each option for suggestions is passed on" with scenarios {
   with_server(() => {
-    game = long_dale(four_players())
+    game = Match.full(long_dale)
     expect game.suggestions("limit=13").size == 13
     expect game.suggestions("farm=3&limit=1").map(found => found.terms.moves)
       == [[give(4, 1, 2), give(24, 3, 1), give(58, 2, 3)]]
@@ -597,7 +571,7 @@ test "each option for suggestions is passed on" with scenarios {
 
 test "swaps suggested together give what was shown, even if they're agreed at once" with scenarios {
   with_server(() => {
-    game = long_dale(four_players())
+    game = Match.full(long_dale)
     (before, round) = (game.margins(), game.suggestions("together=true"))
     expect round.size == 2
     match each("in order", "backward", "at once") {
@@ -615,7 +589,7 @@ test "a farm isn't in a suggestion once its account is deleted, even for a momen
   with_server(() => {
     cy = sign_up("cy")
     add_older_games(cy)
-    game = long_dale([sign_up("ann"), sign_up("bo"), cy])
+    game = Match(long_dale, sign_up("agent"), [sign_up("ann"), sign_up("bo"), cy])
     expect game.suggestions("farm=2").size == 10
     expect cy.delete("/me").status() == 204
     expect game.suggestions("limit=200").size == 35
@@ -625,7 +599,7 @@ test "a farm isn't in a suggestion once its account is deleted, even for a momen
 test "suggestions are refused for bad options, to outsiders and after the last season"
     with scenarios {
   with_server(() => {
-    (game, outsider) = (long_dale(four_players()), sign_up("outsider"))
+    (game, outsider) = (Match.full(long_dale), sign_up("outsider"))
     expect game.ask("farm=4").text_at("error") == "no_such_farm"
     expect game.ask("keep=3,60").text_at("error") == "no_such_strip"
     for options in [
@@ -684,7 +658,7 @@ fn three_way() -> Terms {
 
 test "a change of rent leaves the same swap open, and outlasts a restart" with scenarios {
   with_server(() => {
-    game = long_dale(four_players())
+    game = Match.full(long_dale)
     offer = game.offer(0, two_way())
     (proposed, outlook) = (game.agent.get(offer), game.agent.get("{game.path}/outlook"))
     changed = game.change_rents(0, offer, [pay(1, 0, 200)])
@@ -706,7 +680,7 @@ test "a change of rent leaves the same swap open, and outlasts a restart" with s
 
 test "the rent can be dropped, or turned round" with scenarios {
   with_server(() => {
-    game = long_dale(four_players())
+    game = Match.full(long_dale)
     offer = game.offer(0, two_way())
     expect game.change_rents(0, offer, []).json_at("rents") == "[]"
     expect game.forecast(offer) == [-15, 105]
@@ -717,7 +691,7 @@ test "the rent can be dropped, or turned round" with scenarios {
 
 test "a ring's rents are changed together" with scenarios {
   with_server(() => {
-    game = long_dale(four_players())
+    game = Match.full(long_dale)
     offer = game.offer(0, three_way())
     expect game.forecast(offer) == [310, -69, 531]
     expect game.change_rents(0, offer, [pay(0, 2, 100), pay(1, 2, 50)]).status() == 200
@@ -727,7 +701,7 @@ test "a ring's rents are changed together" with scenarios {
 
 test "a swap is agreed at its new rent, which is then final" with scenarios {
   with_server(() => {
-    game = long_dale(four_players())
+    game = Match.full(long_dale)
     (before, offer) = (game.margins(), game.offer(0, two_way()))
     expect game.change_rents(0, offer, [pay(1, 0, 200)]).status() == 200
     shown = game.players[1].get(offer)
@@ -740,7 +714,7 @@ test "a swap is agreed at its new rent, which is then final" with scenarios {
 
 test "anyone but the proposer is refused a change of rent, whatever they send" with scenarios {
   with_server(() => {
-    (game, outsider) = (long_dale(four_players()), sign_up("outsider"))
+    (game, outsider) = (Match.full(long_dale), sign_up("outsider"))
     (offer, body) = (game.offer(0, two_way()), each(rents_body([pay(1, 0, 200)]), `{}`))
     for farm in [1, 2] {
       expect refusal(game.players[farm].put("{offer}/rents", body)) == (403, "not_proposer")
@@ -757,7 +731,7 @@ test "anyone but the proposer is refused a change of rent, whatever they send" w
 
 test "rents that are refused leave the swap as it was" with scenarios {
   with_server(() => {
-    game = long_dale(four_players())
+    game = Match.full(long_dale)
     offer = game.offer(0, two_way())
     proposed = game.agent.get(offer).body
     expect refusal(game.change_rents(0, offer, [pay(1, 1, 250)])) == (400, "same_farm")
@@ -782,7 +756,7 @@ test "rents that are refused leave the swap as it was" with scenarios {
 
 test "a change of rent counts toward neither quota" with scenarios {
   with_server(() => {
-    game = long_dale(four_players())
+    game = Match.full(long_dale)
     first = game.offer(0, two_way())
     for _ in 0..19 { expect game.propose(0, two_way()).status() == 201 }
     expect game.propose(0, two_way()).status() == 409
@@ -797,7 +771,7 @@ test "a change of rent counts toward neither quota" with scenarios {
 
 test "a farm that consented before a change of rent has to consent again" with scenarios {
   with_server(() => {
-    game = long_dale(four_players())
+    game = Match.full(long_dale)
     (before, offer) = (game.margins(), game.offer(0, three_way()))
     expect game.consent(1, offer).json_at("consents") == "[0,1]"
     expect game.change_rents(0, offer, [pay(1, 0, 900)]).json_at("consents") == "[0]"
@@ -812,7 +786,7 @@ test "a farm that consented before a change of rent has to consent again" with s
 
 test "when a consent races with a rise in rent, the farm never pays the higher one" with scenarios {
   with_server(() => {
-    game = long_dale(four_players())
+    game = Match.full(long_dale)
     (before, offer) = (game.margins(), game.offer(0, two_way()))
     body = each("", rents_body([pay(1, 0, 250)]))
     (answer, change) = simulate(
@@ -834,7 +808,7 @@ test "when a consent races with a rise in rent, the farm never pays the higher o
 
 test "whatever fails, new rents are never saved with a consent to the old ones" with scenarios {
   with_server(() => {
-    game = long_dale(four_players())
+    game = Match.full(long_dale)
     offer = game.offer(0, three_way())
     (_, change) = simulate(
       () => tasks.all(
@@ -864,7 +838,7 @@ fn in_utf16(ascii: Str) -> List<u8> {
 
 test "a consent that can't be read is refused, and changes nothing" with scenarios {
   with_server(() => {
-    (game, outsider) = (long_dale(four_players()), sign_up("outsider"))
+    (game, outsider) = (Match.full(long_dale), sign_up("outsider"))
     offer = game.offer(0, two_way())
     proposed = game.agent.get(offer).body
     owed = `[{"payer":1,"payee":0,"amount":200}]`
@@ -894,7 +868,7 @@ test "a consent that can't be read is refused, and changes nothing" with scenari
 
 test "a consent agrees a swap if it's bare, or names the swap's rents" with scenarios {
   with_server(() => {
-    game = long_dale(four_players())
+    game = Match.full(long_dale)
     offer = game.offer(0, two_way())
     expect refusal(game.consent_at(1, offer, [pay(1, 0, 200)])) == (409, "rents_changed")
 
@@ -923,7 +897,7 @@ fn garbled(body: Str, edit rng: random.Rng) -> List<u8> {
 test "however a consent is garbled, it counts for no rent that it doesn't name" (seed: Int)
     with scenarios {
   with_server(() => {
-    game = long_dale(four_players())
+    game = Match.full(long_dale)
     offer = game.offer(0, Terms { ..two_way(), rents: [pay(1, 0, 777)] })
     proposed = game.agent.get(offer).body
     var rng = random.new(seed)
@@ -943,7 +917,7 @@ test "however a consent is garbled, it counts for no rent that it doesn't name" 
 
 test "the outlook and forecasts charge a field for its cheapest way of plowing" with scenarios {
   with_server(() => {
-    game = long_dale(four_players())
+    game = Match.full(long_dale)
     expect game.margins() == [5_241, 5_239, 4_201, 4_463]
     expect game.forecast(game.offer(0, Terms { moves: two_way().moves })) == [-15, 105]
   })
@@ -952,18 +926,18 @@ test "the outlook and forecasts charge a field for its cheapest way of plowing" 
 // ## What one swap does to another
 
 // These two are for Long Dale. After the second, strip 4 is worth less to farm 2.
-fn sale_of_strip_4() -> Terms {
+fn exchange_of_4_and_38() -> Terms {
   Terms { moves: [give(4, 1, 2), give(38, 2, 1)], rents: [pay(2, 1, 407)] }
 }
 
-fn loss_of_its_neighbors() -> Terms {
+fn exchange_beside_4() -> Terms {
   Terms { moves: [give(10, 2, 3), give(11, 2, 3), give(39, 3, 2)] }
 }
 
 test "a swap stays open when another leaves it worth as much" with scenarios {
   with_server(() => {
-    game = long_dale(four_players())
-    offer = game.offer(2, sale_of_strip_4())
+    game = Match.full(long_dale)
+    offer = game.offer(2, exchange_of_4_and_38())
     expect game.forecast(offer) == [253, 253]
     game.agree(Terms { moves: [give(21, 2, 3), give(59, 3, 2)] })
     expect game.status(offer) == "open" and game.forecast(offer) == [253, 253]
@@ -973,10 +947,10 @@ test "a swap stays open when another leaves it worth as much" with scenarios {
 
 test "a swap lapses when another makes it worth less to its proposer" with scenarios {
   with_server(() => {
-    game = long_dale(four_players())
-    offer = game.offer(2, sale_of_strip_4())
-    game.agree(loss_of_its_neighbors())
-    weighed = game.agent.post("{game.path}/forecast", json.encode(sale_of_strip_4()))
+    game = Match.full(long_dale)
+    offer = game.offer(2, exchange_of_4_and_38())
+    game.agree(exchange_beside_4())
+    weighed = game.agent.post("{game.path}/forecast", json.encode(exchange_of_4_and_38()))
     expect weighed.int_at("changes.1.margin") == -27
     expect game.status(offer) == "lapsed"
     expect refusal(game.consent(1, offer)) == (409, "not_open")
@@ -989,12 +963,12 @@ test "a swap lapses when another makes it worth less to its proposer" with scena
 
 test "a swap lapses only if the farm that it's worth less to has consented" with scenarios {
   with_server(() => {
-    game = long_dale(four_players())
+    game = Match.full(long_dale)
     offer = game.offer(0, Terms { ..three_way(), rents: [pay(0, 1, 113), pay(2, 1, 181)] })
     expect game.forecast(offer) == [258, 257, 257]
     farm = each(1, 2)
     expect game.consent(farm, offer).status() == 200
-    game.agree(loss_of_its_neighbors())
+    game.agree(exchange_beside_4())
     if farm == 2 {
       expect game.status(offer) == "lapsed"
     } else {
@@ -1006,7 +980,7 @@ test "a swap lapses only if the farm that it's worth less to has consented" with
 
 test "a swap lapses when another takes away a way in that it needs" with scenarios {
   with_server(() => {
-    game = long_dale(four_players())
+    game = Match.full(long_dale)
     offer = game.offer(2, Terms { moves: [give(34, 2, 3)] })
     game.agree(Terms { moves: [give(32, 3, 1)] })
     expect game.status(offer) == "lapsed"
@@ -1016,8 +990,8 @@ test "a swap lapses when another takes away a way in that it needs" with scenari
 test "when a consent races with a swap that would spoil it, it's never agreed at a loss"
     with scenarios {
   with_server(() => {
-    game = long_dale(four_players())
-    offers = [game.offer(2, sale_of_strip_4()), game.offer(2, loss_of_its_neighbors())]
+    game = Match.full(long_dale)
+    offers = [game.offer(2, exchange_of_4_and_38()), game.offer(2, exchange_beside_4())]
     statuses =
       simulate(only: [], () => tasks.map_index(2, i => game.consent([1, 3][i], offers[i]).status()))
 
@@ -1031,8 +1005,8 @@ test "when a consent races with a swap that would spoil it, it's never agreed at
 
 test "whatever fails, a swap is never saved without the lapses that it causes" with scenarios {
   with_server(() => {
-    game = long_dale(four_players())
-    (offer, other) = (game.offer(2, sale_of_strip_4()), game.offer(2, loss_of_its_neighbors()))
+    game = Match.full(long_dale)
+    (offer, other) = (game.offer(2, exchange_of_4_and_38()), game.offer(2, exchange_beside_4()))
     _ = simulate(() => game.consent(3, other))
     expect game.status(offer) == if game.status(other) == "agreed" { "lapsed" } else { "open" }
   })
@@ -1040,7 +1014,7 @@ test "whatever fails, a swap is never saved without the lapses that it causes" w
 
 test "swaps suggested together can all be open at once" with scenarios {
   with_server(() => {
-    game = long_dale(four_players())
+    game = Match.full(long_dale)
     round = game.suggestions("together=true").map(found => copy found.terms)
     offers = round.map(terms => game.offer(terms.parties()[0], terms))
     for i in each([0, 1], [1, 0]) {
@@ -1070,7 +1044,7 @@ fn reported_tenants(reply: Reply) -> List<Size> {
 test "a whole game: each season charges each strip to the one farm that then held it"
     with scenarios {
   with_server(() => {
-    game = Match("dale")
+    game = Match.full(dale)
     var history = List<List<Size>>(), gains = List.filled(3, 0)
     for number in 1..=6 {
       offer = game.offer(0, game.ring())
@@ -1098,15 +1072,11 @@ test "a whole game: each season charges each strip to the one farm that then hel
 
 test "a long game has every weather, and its standings total all of its reports" with scenarios {
   with_server(() => {
-    agent = sign_up("agent")
-    path = "/games/{make_game(agent, seed: 1, seasons: 60).text_at("id")}"
-    reports = List.filled_by(
-      60,
-      i => json.decode<Report>(agent.post("{path}/seasons/{i + 1}/close", "").body),
-    )
+    game = Match(Setup { ..dale, farms: 2, seasons: 60 }, sign_up("agent"))
+    reports = List.filled_by(60, i => json.decode<Report>(game.close(i + 1).body))
     expect Weather.all.all(weather => reports.any(report => report.weather == weather))
 
-    standings = agent.get("{path}/standings")
+    standings = game.agent.get("{game.path}/standings")
     expect standings.json_at("is_over") == "true"
     expect json.decode<List<Standing>>(standings.json_at("farms"))
       == List.filled_by(2, farm => Standing {
@@ -1120,7 +1090,7 @@ test "a long game has every weather, and its standings total all of its reports"
 
 test "only the agent ends a season" with scenarios {
   with_server(() => {
-    game = Match("dale")
+    game = Match.full(dale)
     expect game.players[0].post("{game.path}/seasons/1/close", "").status() == 403
     expect game.agent.get("{game.path}/seasons/1").status() == 404
   })
@@ -1128,7 +1098,7 @@ test "only the agent ends a season" with scenarios {
 
 test "a swap that races with the season's end is wholly in its report, or lapses" with scenarios {
   with_server(() => {
-    game = Match("dale")
+    game = Match.full(dale)
     (before, terms) = (game.tenants(), game.ring())
     offer = game.offer(0, terms)
     expect game.consent(1, offer).status() == 200
@@ -1146,7 +1116,7 @@ test "a swap that races with the season's end is wholly in its report, or lapses
 
 test "whatever fails, a season ends once and keeps the report that was sent" with scenarios {
   with_server(() => {
-    game = Match.without_players("dale")
+    game = Match(dale, sign_up("agent"))
     replies = simulate(() => tasks.map_index(2, _ => game.close(1))) + [game.close(1)]
     saved = game.agent.get("{game.path}/seasons/1")
     sent = replies.filter(reply => reply.end is :status(200))
@@ -1159,7 +1129,7 @@ test "whatever fails, a season ends once and keeps the report that was sent" wit
 // These tests find the routes by themselves. To them, a customer is one game and its people.
 
 fn set_up_customer(name: Str) -> Customer {
-  game = Match(name)
+  game = Match.full(Setup { ..dale, name })
   expect game.consent(1, game.offer(0, Terms { moves: [game.spare(0, 1)] })).status() == 200
   expect game.players[1].post("{game.offer(0, game.ring())}/decline", "").status() == 200
   expect game.close(1).status() == 200
@@ -1212,7 +1182,7 @@ test "each route keeps games apart" with scenarios {
 // The test above knows a leak by its text, and these replies have only numbers.
 test "an outsider can't read a game's figures" with scenarios {
   with_server(() => {
-    (game, outsider) = (Match("dale"), Match("fell").agent)
+    (game, outsider) = (Match.full(dale), Match.full(fell).agent)
     expect game.close(1).status() == 200
     for (client, status) in [(game.agent, 200), (outsider, 404)] {
       expect client.post("{game.path}/forecast", json.encode(game.ring())).status() == status
@@ -1246,7 +1216,7 @@ fn Match.probe(self, client: TestClient, offer: Str, terms: Str) -> List<(Int, T
 
 test "an outsider is sent the same replies whether or not a game exists" with scenarios {
   with_server(() => {
-    (game, other) = (Match("dale"), Match("fell"))
+    (game, other) = (Match.full(dale), Match.full(fell))
     expect game.consent(1, game.offer(0, Terms { moves: [game.spare(0, 1)] })).status() == 200
     expect game.close(1).status() == 200
     (offer, terms) = (game.offer(0, game.ring()), json.encode(game.ring()))
@@ -1260,7 +1230,7 @@ test "an outsider is sent the same replies whether or not a game exists" with sc
 
 test "whoever is refused, and at whatever stage of a game, they're told why" with scenarios {
   with_server(() => {
-    game = Match("dale")
+    game = Match.full(dale)
     (offer, terms) = (game.offer(0, game.ring()), json.encode(game.ring()))
     for number in 1..=each(0, 1, 6) { expect game.close(number).status() == 200 }
 

@@ -1,9 +1,17 @@
-// A valley that's small enough to work out by hand.
-import ./game { Game }
+// The games and the shorthand that the tests share.
+import ./game { Game, Setup }
 import ./geometry { Rect }
 import ./leases { Leases, Move }
-import ./rents { RentRoll }
+import ./rents { Rent, RentRoll }
 import ./valley { FarmId, Soil, Strip, StripId, Valley }
+
+pub fn give(strip_id: StripId, from: FarmId, to: FarmId) -> Move {
+  Move { strip: strip_id, from, to }
+}
+
+pub fn pay(payer: FarmId, payee: FarmId, amount: Int) -> Rent { Rent { payer, payee, amount } }
+
+// ## A valley that's small enough to work out by hand
 
 // Each strip is 30 m wide and 100 m long. The yards of farms 0, 1 and 2 are across the road.
 //
@@ -49,6 +57,14 @@ pub fn small_game() -> Game {
   }
 }
 
-pub fn give(strip_id: StripId, from: FarmId, to: FarmId) -> Move {
-  Move { strip: strip_id, from, to }
+// ## Valleys that are dealt
+
+// The valley of README.md's example. Most of the figures in the tests come from it.
+pub const long_dale = Setup { name: "long-dale", farms: 4, seasons: 1, seed: 3 }
+
+// A game at its start, with players on its first farms.
+pub fn dealt_game(setup: Setup, players: Int) -> Game {
+  var game = Game(setup, "agent", "come in")
+  for farm in 0..players { game.seat("player {farm}") }
+  game
 }

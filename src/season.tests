@@ -1,5 +1,4 @@
-import ./rents { Rent }
-import ./samples { give, small_game }
+import ./samples { give, pay, small_game }
 import ./swap { Terms }
 
 test "without a swap, nobody gains in any weather" {
@@ -8,7 +7,7 @@ test "without a swap, nobody gains in any weather" {
 }
 
 test "rent is paid every season, and can share a saving between both sides" {
-  terms = Terms { moves: [give(2, 2, 1)], rents: [Rent { payer: 1, payee: 2, amount: 100 }] }
+  terms = Terms { moves: [give(2, 2, 1)], rents: [pay(1, 2, 100)] }
   var game = terms.applied_to(small_game())
   reports = [close(edit game, 1, :fair), close(edit game, 2, :fair)]
 

@@ -2,8 +2,7 @@
 // would notice if a rule were weakened or removed.
 import random
 import ./game { Setup }
-import ./rents { Rent }
-import ./samples { give, small_game }
+import ./samples { dealt_game, give, long_dale, pay, small_game }
 
 // Returns the rule that `user_id` would break by making this edit, if any.
 fn broken_rule<E>(before: State, user_id: Str, make_edit: fn(edit State) fails E) -> Text? {
@@ -13,10 +12,10 @@ fn broken_rule<E>(before: State, user_id: Str, make_edit: fn(edit State) fails E
   tx.broken_rule.map(failure => "{failure.text()}")
 }
 
-fn new_game() -> Game { Game { ..small_game(), players: [none, none, none] } }
+fn vacant_game() -> Game { Game { ..small_game(), players: [none, none, none] } }
 
 fn add_games(edit state: State, count: Int) {
-  for i in 0..count { state.add_game("{i}", new_game()) }
+  for i in 0..count { state.add_game("{i}", vacant_game()) }
 }
 
 test "an agent runs at most 100 games" {
@@ -53,7 +52,7 @@ test "strips and rents change only by an agreed swap" {
   expect broken_rule(with_offer(), "cy", move_one_strip) == rule
 
   var game = small_game()
-  game.rent_roll = game.rent_roll.after([Rent { payer: 0, payee: 2, amount: 1 }])
+  game.rent_roll = game.rent_roll.after([pay(0, 2, 1)])
   expect broken_rule(with_offer(), "cy", state => state.save_game("g", game)) == rule
 }
 
@@ -72,9 +71,7 @@ test "only a farm's player consents for it" {
 }
 
 // Ann's offer, with a rent that one farm pays her.
-fn with_rent_from(payer: FarmId) -> Terms {
-  Terms { ..offer().terms, rents: [Rent { payer, payee: 0, amount: 5 }] }
-}
+fn with_rent_from(payer: FarmId) -> Terms { Terms { ..offer().terms, rents: [pay(payer, 0, 5)] } }
 
 fn changed_offer() -> Swap {
   var swap = offer()
@@ -95,7 +92,7 @@ test "a consent isn't carried over to other rents" {
 
   // Ann would keep Bo's consent to a higher rent.
   var now = copy was
-  now.change_rents(0, [Rent { payer: 1, payee: 0, amount: 500 }], game)
+  now.change_rents(0, [pay(1, 0, 500)], game)
   expect after_replacing("ann", was, now) is none
   now.consent(1, edit game, seen: now.terms.rents)
   expect after_replacing("ann", was, now) == "only a farm's player consents for it"
@@ -200,11 +197,11 @@ fn State.consent(edit self, id: Str, farm: FarmId) -> Swap {
 // An older build left such swaps open, so saved games may have them.
 test "a swap that already lacks a way in lapses at the next, even if that gives it one" {
   column: List<Size> = [0, 4, 6]
-  game = Terms { moves: column.map(strip => give(strip, 0, 2)) }.applied_to(new_game())
+  game = Terms { moves: column.map(strip => give(strip, 0, 2)) }.applied_to(vacant_game())
   next = Terms { moves: each([give(3, 0, 2)], column.map(strip => give(strip, 2, 0))) }
   var state = State {}
   state.add_game("g", game)
-  state.add_swap("g", "stuck", Swap.propose(0, Terms { moves: [give(5, 1, 0)] }, new_game()))
+  state.add_swap("g", "stuck", Swap.propose(0, Terms { moves: [give(5, 1, 0)] }, vacant_game()))
   state.add_swap("g", "next", Swap.propose(0, next, game))
   expect state.consent("next", 2).status is :agreed
   expect state.swap("stuck").status is :lapsed
@@ -230,19 +227,12 @@ fn drawn_terms(game: Game, edit rng: random.Rng) -> Terms {
     give(strip, game.leases.tenants[strip], rng.below(4))
   })
 
-  Terms {
-    moves,
-    rents: List.filled_by(rng.below(2), _ => Rent {
-      payer: rng.below(4),
-      payee: rng.below(4),
-      amount: 50,
-    }),
-  }
+  Terms { moves, rents: List.filled_by(rng.below(2), _ => pay(rng.below(4), rng.below(4), 50)) }
 }
 
 test "an agreed swap makes just those lapse that it spoils" (seed: Int) {
   var state = State {}, rng = random.new(seed), open = List<Text>()
-  state.add_game("g", Game(Setup { name: "Dale", farms: 4, seasons: 1, seed }, "agent", "come in"))
+  state.add_game("g", dealt_game(Setup { ..long_dale, seed }, players: 0))
   for step in 0..100 {
     before = state.played()
     if open.is_empty() or rng.below(4) > 0 {
@@ -278,7 +268,7 @@ test "an agreed swap makes just those lapse that it spoils" (seed: Int) {
 test "a game is its maker's to run and to delete" {
   rule = "a game is its maker's to run and to delete"
   usurped = Game { ..small_game(), agent: "di" }
-  expect broken_rule(State {}, "di", state => state.add_game("g", new_game())) == rule
+  expect broken_rule(State {}, "di", state => state.add_game("g", vacant_game())) == rule
   expect broken_rule(with_offer(), "agent", state => state.save_game("g", usurped)) == rule
   expect broken_rule(with_offer(), each("ann", "di", ""), state => state.remove_game("g")) == rule
 
@@ -350,11 +340,11 @@ test "only the agent ends a season" {
 test "a game starts afresh, and keeps its deal and its length" {
   rule = "a game starts afresh, and keeps its deal and its length"
   other_leases = small_game().leases.after([give(3, 0, 2)])
-  other_rents = small_game().rent_roll.after([Rent { payer: 0, payee: 2, amount: 1 }])
+  other_rents = small_game().rent_roll.after([pay(0, 2, 1)])
   for game in [
-    Game { ..new_game(), season: 2 },
-    Game { ..new_game(), leases: other_leases },
-    Game { ..new_game(), rent_roll: other_rents },
+    Game { ..vacant_game(), season: 2 },
+    Game { ..vacant_game(), leases: other_leases },
+    Game { ..vacant_game(), rent_roll: other_rents },
   ] {
     expect broken_rule(State {}, "agent", state => state.add_game("g", game)) == rule
   }

@@ -2,17 +2,8 @@ import random
 import ./game { Setup }
 import ./leases { Stranded }
 import ./rents { Rent }
-import ./samples { give }
+import ./samples { dealt_game, give, long_dale, pay }
 import ./valley { Valley }
-
-// A new game, with players on its first farms.
-fn new_game(farms: Int, seed: Int, players: Int) -> Game {
-  var game = Game(Setup { name: "Dale", farms, seasons: 1, seed }, "agent", "come in")
-  for farm in 0..players { game.seat("player {farm}") }
-  game
-}
-
-fn long_dale(players: Int = 4) -> Game { new_game(farms: 4, seed: 3, players) }
 
 // As in "4: 1>2, 16: 2>1; 2 pays 1 115".
 fn Suggestion.in_brief(self) -> Text {
@@ -24,7 +15,7 @@ fn Suggestion.in_brief(self) -> Text {
 fn Suggestion.rises(self) -> List<Int> { @changes.map(change => change.margin) }
 
 test "the ten best swaps are suggested, with rents that share out the saving" {
-  found = suggest(long_dale(), Wanted {})
+  found = suggest(dealt_game(long_dale, players: 4), Wanted {})
   expect found.size == 10
   expect found[0].in_brief() == "4: 1>2, 16: 2>1; 2 pays 1 115" and found[0].rises() == [323, 323]
   expect found[5].in_brief() == "4: 1>2, 16: 2>0, 49: 0>1; 0 pays 1 113, 2 pays 1 181"
@@ -32,22 +23,22 @@ test "the ten best swaps are suggested, with rents that share out the saving" {
 }
 
 test "swaps with equal shares are listed by their moves" {
-  tied = suggest(long_dale(), Wanted { limit: 16 })[12..]
+  tied = suggest(dealt_game(long_dale, players: 4), Wanted { limit: 16 })[12..]
   expect tied.map(found => found.rises().min() else 0) == [243, 243, 240, 240]
   expect tied.map(found => found.terms.moves.map(move => move.strip))
     == [[4, 24, 52, 53], [4, 52, 53, 57], [4, 19, 52, 53], [4, 49, 52, 53]]
 }
 
 test "only farms with players are in a suggestion" {
-  expect suggest(long_dale(players: 0), Wanted {}).is_empty()
+  expect suggest(dealt_game(long_dale, players: 0), Wanted {}).is_empty()
 
-  found = suggest(long_dale(players: 2), Wanted { limit: 200 })
+  found = suggest(dealt_game(long_dale, players: 2), Wanted { limit: 200 })
   expect found.size == 35
   expect found[0].in_brief() == "31: 1>0, 57: 0>1; 1 pays 0 26" and found[0].rises() == [139, 138]
 }
 
 test "agreeing the best swap again and again gathers each farm's land" {
-  var game = long_dale(), agreed = 0
+  var game = dealt_game(long_dale, players: 4), agreed = 0
   expect forecast.outlook(game).map(account => account.fields.size) == [10, 7, 12, 12]
   while suggest(game, Wanted { limit: 1 }) is [best] {
     game = best.terms.applied_to(game)
@@ -65,7 +56,7 @@ fn area_of(game: Game, farm: Size) -> Int {
 
 test "a farm that's already too small isn't made smaller" {
   gift = Terms { moves: [give(13, 0, 1), give(15, 0, 1), give(49, 0, 1), give(57, 0, 1)] }
-  game = gift.applied_to(long_dale(players: 2))
+  game = gift.applied_to(dealt_game(long_dale, players: 2))
   found = suggest(game, Wanted {})
   expect found.size == 4
   expect found.all(one => area_of(one.terms.applied_to(game), 0) >= area_of(game, 0))
@@ -79,27 +70,28 @@ fn briefs(game: Game, wanted: Wanted) -> List<Text> {
 }
 
 test "a farm can ask for its own swaps" {
-  expect briefs(long_dale(), Wanted { farm: 3, limit: 1 })
+  expect briefs(dealt_game(long_dale, players: 4), Wanted { farm: 3, limit: 1 })
     == ["4: 1>2, 24: 3>1, 58: 2>3; 2 pays 1 323, 2 pays 3 222"]
-  expect briefs(long_dale(players: 2), Wanted { farm: 2, limit: 200 }).is_empty()
+  expect briefs(dealt_game(long_dale, players: 2), Wanted { farm: 2, limit: 200 }).is_empty()
 }
 
 test "a strip that's kept isn't moved, even as part of a parcel" {
-  expect briefs(long_dale(players: 2), Wanted { keep: [49], limit: 200 }).size == 28
-  expect briefs(long_dale(), Wanted { keep: [29], together: true })[1]
+  expect briefs(dealt_game(long_dale, players: 2), Wanted { keep: [49], limit: 200 }).size == 28
+  expect briefs(dealt_game(long_dale, players: 4), Wanted { keep: [29], together: true })[1]
     == "2: 3>0, 49: 0>3; 0 pays 3 101"
 }
 
 test "swaps that are wanted together have no farm in common" {
-  expect briefs(long_dale(), Wanted { together: true })
+  expect briefs(dealt_game(long_dale, players: 4), Wanted { together: true })
     == ["4: 1>2, 16: 2>1; 2 pays 1 115", "28: 3>0, 29: 3>0, 49: 0>3; 3 pays 0 170"]
 }
 
 test "options have to name farms and strips that exist, in a game that isn't over" {
-  expect suggest(long_dale(), Wanted { farm: 4 }) fails :no_such_farm(4)
-  expect suggest(long_dale(), Wanted { keep: [3, 60] }) fails :no_such_strip(60)
-  expect suggest(long_dale(), Wanted { farm: 3, keep: [59] }) succeeds
-  expect suggest(Game { ..long_dale(), season: 2 }, Wanted {}) fails :game_over
+  game = dealt_game(long_dale, players: 4)
+  expect suggest(game, Wanted { farm: 4 }) fails :no_such_farm(4)
+  expect suggest(game, Wanted { keep: [3, 60] }) fails :no_such_strip(60)
+  expect suggest(game, Wanted { farm: 3, keep: [59] }) succeeds
+  expect suggest(Game { ..game, season: 2 }, Wanted {}) fails :game_over
 }
 
 // ## A model that puts every swap to the forecast
@@ -141,7 +133,7 @@ fn model_rents(changes: [Effect], share: Int) -> List<Rent> {
   while due.find_where(it => it < 0) is some(payer)
       and due.find_where(it => it > 0) is some(payee) {
     amount = min(-due[payer], due[payee])
-    owed.push(Rent { payer: changes[payer].farm, payee: changes[payee].farm, amount })
+    owed.push(pay(changes[payer].farm, changes[payee].farm, amount))
     due[payer] += amount
     due[payee] -= amount
   }
@@ -216,11 +208,12 @@ fn model_choice(take ranking: List<Terms>, wanted: Wanted) -> List<Terms> {
 // Its last farm may be vacant.
 fn game_under_way(farms: Int, seed: Int) -> Game {
   var rng = random.new(seed)
-  var game = new_game(farms, seed, players: farms - Int(rng.below(4) == 0))
+  setup = Setup { name: "Dale", farms, seasons: 1, seed }
+  var game = dealt_game(setup, players: farms - Int(rng.below(4) == 0))
   for _ in 0..rng.below(40) {
     strip = rng.below(game.leases.tenants.size)
     (from, to) = (game.leases.tenants[strip], rng.below(farms))
-    rent = Rent { payer: to, payee: from, amount: 1 + rng.below(500) }
+    rent = pay(to, from, 1 + rng.below(500))
     game = Terms { moves: [give(strip, from, to)], rents: [rent] }.applied_to(game) catch _ {
       continue
     }

@@ -1,11 +1,9 @@
-import ./samples { give, small_game }
+import ./samples { give, pay, small_game }
 
 // Farm 0 gives strip 3 to farm 2, which gives strip 2 to farm 1, which gives strip 5 to farm 0.
 fn ring() -> Terms {
   Terms { moves: [give(3, 0, 2), give(2, 2, 1), give(5, 1, 0)], rents: [pay(0, 2, 40)] }
 }
-
-fn pay(payer: FarmId, payee: FarmId, amount: Int) -> Rent { Rent { payer, payee, amount } }
 
 fn propose(proposer: FarmId, take moves: List<Move>, take owed: List<Rent> = []) -> Swap {
   Swap.propose(proposer, Terms { moves, rents: owed }, small_game())

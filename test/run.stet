@@ -78,7 +78,7 @@ fn time_suggestions(game_id: Str, player: web.Client) {
   if found.suggestions.size != 200 { panic("suggestions are missing") }
 }
 
-fn new_game(agent: web.Client, players: [web.Client], seed: Int) -> Game {
+fn set_up_game(agent: web.Client, players: [web.Client], seed: Int) -> Game {
   setup = json.object().put("name", "Dale").put("farms", farm_count).put("seasons", season_count)
   game = agent.post_json<Game>("/games", setup.put("seed", seed).finish())
   for player in players {
@@ -117,9 +117,9 @@ fn main() {
   var server = start()
   agent = sign_up("agent")
   players = List.filled_by(farm_count, farm => sign_up("player{farm}"))
-  agree_among_open_swaps(new_game(agent, players, seed: 1), players)
+  agree_among_open_swaps(set_up_game(agent, players, seed: 1), players)
 
-  game = new_game(agent, players, seed: Random.below(1 << 48))
+  game = set_up_game(agent, players, seed: Random.below(1 << 48))
   time_suggestions(game.id, players[0])
 
   var total_margin = 0
