@@ -7,55 +7,14 @@ import server/access_test { Customer }
 import server/request_search
 import server/scenarios { Reply, TestClient, anonymous, as_user, kill, start, wait }
 import ./books { Weather }
-import ./forecast { Effect }
 import ./game { Setup }
-import ./geometry { Rect }
-import ./leases { Move }
-import ./rents { Rent }
+import ./matches {
+  Match, add_older_games, dale, fell, is_explained, moved, refusal, rents_body, sign_up, three_way,
+  two_way, with_server,
+}
 import ./samples { give, long_dale, pay }
 import ./season { Report, Standing }
-import ./suggestions { Suggestion }
 import ./swap { Terms }
-
-fn with_server(scenario: fn()) { scenarios.run(main, scenario) }
-
-fn sign_up(name: Str) -> TestClient {
-  as_user(name).with_login(anonymous().post("/join", "name={name}&password={name}+password", :form))
-}
-
-// Two small games, for tests that need no particular figures.
-const dale = Setup { name: "dale", farms: 3, seasons: 6, seed: 1 }
-const fell = Setup { ..dale, name: "fell" }
-
-// A game on the server. Each player has the farm whose number is their place in the list.
-data Match { path: Text, invitation: Text, agent: TestClient, players: List<TestClient> = [] }
-
-fn Match.new(setup: Setup, take agent: TestClient, take players: List<TestClient> = []) -> Match {
-  Setup { name, farms, seasons, seed } = setup
-  body =
-    json.object().put("name", name).put("farms", farms).put("seasons", seasons).put("seed", seed)
-  made = agent.post("/games", body.finish())
-  path = "/games/{made.text_at("id")}"
-  game = Match { path, invitation: made.text_at("invitation"), agent, players }
-  for farm, player in game.players {
-    joined = game.join(player)
-    expect joined.status() == 201 and joined.int_at("your_farm") == farm
-  }
-
-  game
-}
-
-// Signs up an agent and a player for every farm, and names them after the game.
-fn Match.full(setup: Setup) -> Match {
-  agent = sign_up("{setup.name}-agent")
-  Match(setup, agent, List.filled_by(setup.farms, farm => sign_up("{setup.name}-{farm}")))
-}
-
-fn Match.join(self, client: TestClient) -> Reply {
-  client.post("{@path}/players", json.object().put("invitation", @invitation).finish())
-}
-
-fn Match.show(self) -> Reply { @agent.get(@path) }
 
 // ## Setting up
 
@@ -211,61 +170,6 @@ test "whatever is sent as a password, and whenever, only the right one deletes a
 
 // ## Swaps
 
-data ShownStrip is json.Json {
-  id: Size,
-  tenant: Size,
-  bounds: Rect,
-  way_in: List<Size>,
-  adjoins: List<Size>,
-}
-
-fn Match.strips(self) -> List<ShownStrip> {
-  json.try_decode<List<ShownStrip>>(@show().json_at("strips")) else panic("unreadable strips")
-}
-
-fn Match.tenants(self) -> List<Size> { @strips().map(strip => strip.tenant) }
-
-// A move of a strip that's beside a lane, and isn't the way in to any other.
-fn Match.spare(self, from: Size, to: Size) -> Move {
-  strips = @strips()
-  spare = strips.first_where(strip => {
-    strip.tenant == from and strips.count(other => other.way_in[0] == strip.id) == 1
-  }) else panic("each farm starts with several")
-
-  give(spare.id, from, to)
-}
-
-// Each farm passes a strip to the next, and farm 0 pays farm 2.
-fn Match.ring(self) -> Terms {
-  Terms { moves: [@spare(0, 1), @spare(1, 2), @spare(2, 0)], rents: [pay(0, 2, 40)] }
-}
-
-fn Match.propose(self, farm: Size, terms: Terms) -> Reply {
-  @players[farm].post("{@path}/swaps", json.encode(terms))
-}
-
-// Proposes a swap, and returns its path.
-fn Match.offer(self, farm: Size, terms: Terms) -> Text {
-  "{@path}/swaps/{@propose(farm, terms).text_at("id")}"
-}
-
-fn Match.consent(self, farm: Size, offer: Str) -> Reply {
-  @players[farm].post("{offer}/consent", "")
-}
-
-fn rents_body(owed: List<Rent>) -> Text { json.object().put("rents", owed).finish() }
-
-fn Match.consent_at(self, farm: Size, offer: Str, owed: List<Rent>) -> Reply {
-  @players[farm].post("{offer}/consent", rents_body(owed))
-}
-
-fn Match.status(self, offer: Str) -> Text { @agent.get(offer).text_at("status") }
-
-fn moved(take tenants: List<Size>, moves: [Move]) -> List<Size> {
-  for move in moves { tenants[move.strip] = move.to }
-  tenants
-}
-
 test "each strip is shown with its neighbors" with scenarios {
   with_server(() => {
     strips = Match(dale, sign_up("agent")).strips()
@@ -384,12 +288,6 @@ test "a farm's next player isn't held to the last one's consent" with scenarios 
     expect game.consent(1, offer).text_at("message") == "This swap is already lapsed."
     expect game.tenants() == before
   })
-}
-
-// Games are cleared of a deleted account one at a time, oldest first. Giving it some games before
-// the one under test leaves time for a request to get in ahead of that.
-fn add_older_games(client: TestClient) {
-  for _ in 0..10 { _ = Match(fell, client) }
 }
 
 test "a consent doesn't outlast its account, even for a moment" with scenarios {
@@ -519,25 +417,6 @@ test "whatever fails, a swap is saved whole or not at all" with scenarios {
 
 // ## Suggestions
 
-fn Match.ask(self, options: Str) -> Reply { @players[0].get("{@path}/suggestions?{options}") }
-
-fn Match.suggestions(self, options: Str) -> List<Suggestion> {
-  json.decode<List<Suggestion>>(@ask(options).json_at("suggestions"))
-}
-
-fn Match.margins(self) -> List<Int> {
-  outlook = @agent.get("{@path}/outlook")
-  List.filled_by(@players.size, farm => outlook.int_at("farms.{farm}.margin"))
-}
-
-// Proposes a swap, and has each of its farms consent.
-fn Match.agree(self, terms: Terms) {
-  farms = terms.parties()
-  offer = @offer(farms[0], terms)
-  for farm in farms[1..] { expect @consent(farm, offer).status() == 200 }
-  expect @status(offer) == "agreed"
-}
-
 test "a suggestion has terms to propose and their forecast, and open swaps don't affect it"
     with scenarios {
   with_server(() => {
@@ -616,45 +495,6 @@ test "suggestions are refused for bad options, to outsiders and after the last s
 }
 
 // ## Changing the rent
-
-fn Match.change_rents(self, farm: Size, offer: Str, owed: List<Rent>) -> Reply {
-  @players[farm].put("{offer}/rents", rents_body(owed))
-}
-
-fn Match.rents(self, offer: Str) -> List<Rent> {
-  json.decode<List<Rent>>(@agent.get(offer).json_at("rents"))
-}
-
-// How much each party's margin would rise.
-fn Match.forecast(self, offer: Str) -> List<Int> {
-  changes = json.decode<List<Effect>>(@agent.get("{offer}/forecast").json_at("changes"))
-  changes.map(change => change.margin)
-}
-
-fn Match.rises_since(self, before: [Int]) -> List<Int> {
-  after = @margins()
-  List.filled_by(after.size, farm => after[farm] - before[farm])
-}
-
-// An error that's given no message sends its code again.
-fn is_explained(body: Str) -> Bool { json.parse(body).at("message").text().words().count() >= 3 }
-
-fn refusal(reply: Reply) -> (Int, Text) {
-  expect is_explained(reply.body)
-  (Int(reply.status()), reply.text_at("error"))
-}
-
-// These two are for Long Dale.
-fn two_way() -> Terms {
-  Terms { moves: [give(49, 0, 1), give(6, 1, 0)], rents: [pay(1, 0, 250)] }
-}
-
-fn three_way() -> Terms {
-  Terms {
-    moves: [give(4, 1, 2), give(16, 2, 0), give(49, 0, 1)],
-    rents: [pay(0, 2, 61), pay(1, 2, 32)],
-  }
-}
 
 test "a change of rent leaves the same swap open, and outlasts a restart" with scenarios {
   with_server(() => {
@@ -1024,8 +864,6 @@ test "swaps suggested together can all be open at once" with scenarios {
 }
 
 // ## Seasons
-
-fn Match.close(self, number: Int) -> Reply { @agent.post("{@path}/seasons/{number}/close", "") }
 
 // The tenant of each strip, going by a season's report.
 fn reported_tenants(reply: Reply) -> List<Size> {
