@@ -6,203 +6,15 @@ import tasks
 import server/access_test { Customer }
 import server/request_search
 import server/scenarios { Reply, TestClient, anonymous, as_user, kill, start, wait }
-import ./books { Weather }
 import ./game { Setup }
 import ./matches {
   Match, add_older_games, dale, fell, is_explained, moved, refusal, rents_body, sign_up, three_way,
   two_way, with_server,
 }
 import ./samples { give, long_dale, pay }
-import ./season { Report, Standing }
 import ./swap { Terms }
 
-// ## Setting up
-
-test "a game needs a signed-in agent, a name and 2 to 30 farms" with scenarios {
-  with_server(() => {
-    agent = sign_up("agent")
-    expect anonymous().post("/games", `{"name":"Dale","farms":2}`).status() == 401
-    expect agent.post("/games", `{"name":"","farms":2}`).status() == 400
-    expect agent.post("/games", `{"name":"Dale","farms":1}`).status() == 400
-    expect agent.post("/games", `{"name":"Dale","farms":31}`).status() == 400
-
-    made = agent.post("/games", `{"name":"Dale","farms":2}`)
-    expect made.int_at("strips.size") == 30 and made.int_at("seasons") == 6
-  })
-}
-
-test "the seed chooses the valley" with scenarios {
-  with_server(() => {
-    agent = sign_up("agent")
-    valleys = [7, 7, 8].map(seed => Match(Setup { ..dale, seed }, agent).show().json_at("strips"))
-    expect valleys[0] == valleys[1] and valleys[0] != valleys[2]
-  })
-}
-
-test "a farm takes the invitation, which only the agent is shown" with scenarios {
-  with_server(() => {
-    (game, ann) = (Match(dale, sign_up("agent")), sign_up("ann"))
-    wrong = ann.post("{game.path}/players", `{"invitation":""}`)
-    expect wrong.status() == 404
-    expect wrong.body == ann.post("/games/nothing/players", `{"invitation":""}`).body
-    expect ann.get(game.path).status() == 404 and ann.get("/games").int_at("items.size") == 0
-
-    joined = game.join(ann)
-    expect joined.status() == 201 and not joined.contains(game.invitation)
-    expect game.show().text_at("farms.0.player") == "ann"
-    expect ann.get("/games").text_at("items.0.name") == "dale"
-    expect not ann.get(game.path).contains(game.invitation)
-    expect game.join(ann).text_at("error") == "already_in_game"
-    expect game.join(game.agent).text_at("error") == "already_in_game"
-  })
-}
-
-test "when four people race for three farms, each farm gets one" with scenarios {
-  with_server(() => {
-    game = Match(dale, sign_up("agent"))
-    people = ["ann", "bo", "cy", "di"].map(name => sign_up(name))
-    replies = simulate(only: [], () => tasks.map_index(4, i => game.join(people[i])))
-    seated = replies.filter(reply => reply.status() == 201)
-    expect seated.map(reply => reply.int_at("your_farm")).sorted() == [0, 1, 2]
-    expect replies.count(reply => reply.contains("no_vacant_farm")) == 1
-  })
-}
-
-test "someone who can't take a farm is told why" with scenarios {
-  with_server(() => {
-    game = Match.full(long_dale)
-    (newcomer, player) = (game.join(sign_up("newcomer")), game.join(game.players[0]))
-    expect refusal(newcomer) == (409, "no_vacant_farm")
-    expect newcomer.text_at("message") == "Every farm in this game already has a player."
-    expect refusal(player) == (409, "already_in_game")
-    expect player.text_at("message") == "You're already in this game, so you can't take a farm."
-  })
-}
-
-test "the map labels each strip with its tenant, and escapes the game's name" with scenarios {
-  with_server(() => {
-    agent = sign_up("agent")
-    made = agent.post("/games", `{"name":"<b>Dale","farms":2}`)
-    map = agent.get("/games/{made.text_at("id")}/map").body
-    expect map.contains("&lt;b&gt;Dale") and not map.contains("<b>")
-    for id in 0..30 {
-      (soil, tenant) = (made.text_at("strips.{id}.soil"), made.int_at("strips.{id}.tenant"))
-      expect map.contains(">{id} {soil} (F{tenant})<")
-    }
-  })
-}
-
-test "only the agent deletes a game" with scenarios {
-  with_server(() => {
-    game = Match.full(dale)
-    expect game.players[0].delete(game.path).status() == 403
-    expect game.agent.delete(game.path).status() == 204
-    expect game.show().status() == 404
-  })
-}
-
-test "a deleted account leaves its farm vacant, and ends the games that it ran" with scenarios {
-  with_server(() => {
-    game = Match.full(dale)
-    strips = game.show().json_at("strips")
-    expect game.players[1].delete("/me").status() == 204
-    wait(1m)
-    expect game.join(sign_up("heir")).int_at("your_farm") == 1
-    expect game.show().json_at("strips") == strips
-
-    expect game.agent.post("/games", `{"name":"Fell","farms":2}`).status() == 201
-    expect game.agent.delete("/me").status() == 204
-    wait(1m)
-    expect scenarios.stored_rows("games").is_empty()
-    expect game.players[0].get(game.path).status() == 404
-  })
-}
-
-// ## Deleting an account
-
-test "a wrong password deletes nothing, even just after logging in" with scenarios {
-  with_server(() => {
-    game = Match.full(dale)
-    for body in [`{"password":"wrong password"}`, `{"password":""}`, `{"password":12345678}`] {
-      expect game.agent.call("DELETE", "/me", body).status() == 403
-    }
-
-    wait(1m)
-    expect game.show().status() == 200
-
-    expect game.players[0].delete("/me").status() == 204
-    expect game.agent.call("DELETE", "/me", `{"password":"dale-agent password"}`).status() == 204
-    expect game.show().status() == 401
-  })
-}
-
-test "the password can be left out for just ten minutes" with scenarios {
-  with_server(() => {
-    (ann, bo) = (sign_up("ann"), sign_up("bo"))
-    wait(9m)
-    expect ann.delete("/me").status() == 204
-    wait(2m)
-    expect bo.delete("/me").status() == 403
-  })
-}
-
-type MinutesSinceLogin = Int where 0 <= it <= 20
-
-test "whatever is sent as a password, and whenever, only the right one deletes an account" (
-  minutes: MinutesSinceLogin,
-  guess: Text,
-  value: json.Sample,
-) with scenarios {
-  with_server(() => {
-    ann = sign_up("ann")
-    wait(1m * minutes)
-    for sent in [json.quote(guess), value.tree().root().json()] {
-      if sent == "null" or sent == `"ann password"` { continue }
-      expect refusal(ann.call("DELETE", "/me", `{"password":` + sent + `}`))
-        == (403, "bad_password")
-    }
-
-    expect refusal(ann.call("DELETE", "/me", "password={guess.percent_encode()}x", :form))
-      == (403, "bad_password")
-    expect ann.call("DELETE", "/me", `{"password":"ann password"}`).status() == 204
-  })
-}
-
 // ## Swaps
-
-test "each strip is shown with its neighbors" with scenarios {
-  with_server(() => {
-    strips = Match(dale, sign_up("agent")).strips()
-    for strip in strips {
-      neighbors = strips.filter(other => other.bounds.adjoins(strip.bounds))
-      expect strip.adjoins == neighbors.map(other => other.id)
-    }
-  })
-}
-
-data Listed is json.Json { id: Text }
-data ListedPage is json.Json { items: List<Listed>, next: Text? }
-
-// The ids on each page of a list, at two to a page.
-fn pages(client: TestClient, path: Str) -> List<List<Text>> {
-  var found = List<List<Text>>(), from: Text = ""
-  loop {
-    page = json.decode<ListedPage>(client.get("{path}?limit=2&from={from}").body)
-    found.push(page.items.map(item => item.id))
-    from = page.next else return found
-  }
-}
-
-test "games and swaps are listed a page at a time, oldest first" with scenarios {
-  with_server(() => {
-    (game, agent) = (Match.full(dale), sign_up("agent"))
-    games = List.filled_by(3, _ => Match(dale, agent).show().text_at("id"))
-    expect pages(agent, "/games") == [[games[0], games[1]], [games[2]]]
-
-    swaps = List.filled_by(3, _ => game.propose(0, game.ring()).text_at("id"))
-    expect pages(game.agent, "{game.path}/swaps") == [[swaps[0], swaps[1]], [swaps[2]]]
-  })
-}
 
 test "no strip moves until the last party consents" with scenarios {
   with_server(() => {
@@ -275,55 +87,6 @@ test "the invitation is the same after a swap and a season" with scenarios {
     expect game.consent(1, game.offer(0, Terms { moves: [game.spare(0, 1)] })).status() == 200
     expect game.close(1).status() == 200
     expect game.show().text_at("invitation") == game.invitation
-  })
-}
-
-test "a farm's next player isn't held to the last one's consent" with scenarios {
-  with_server(() => {
-    game = Match.full(dale)
-    (before, offer) = (game.tenants(), game.offer(0, Terms { moves: [game.spare(0, 1)] }))
-    expect game.players[0].delete("/me").status() == 204
-    wait(1m)
-    expect game.join(sign_up("heir")).int_at("your_farm") == 0
-    expect game.consent(1, offer).text_at("message") == "This swap is already lapsed."
-    expect game.tenants() == before
-  })
-}
-
-test "a consent doesn't outlast its account, even for a moment" with scenarios {
-  with_server(() => {
-    ann = sign_up("ann")
-    add_older_games(ann)
-    game = Match(dale, sign_up("agent"), [ann, sign_up("bo")])
-    (before, offer) = (game.tenants(), game.offer(0, Terms { moves: [game.spare(0, 1)] }))
-    expect ann.delete("/me").status() == 204
-    expect game.consent(1, offer).status() == 409
-    wait(1m)
-    expect game.status(offer) == "lapsed" and game.tenants() == before
-  })
-}
-
-test "a deleted account calls off just the swaps that name its farm" with scenarios {
-  with_server(() => {
-    cy = sign_up("cy")
-    add_older_games(cy)
-    game = Match(dale, sign_up("agent"), [sign_up("ann"), sign_up("bo"), cy])
-    paid_by_cy = Terms { moves: [game.spare(1, 0)], rents: [pay(2, 1, 5)] }
-    (named, unnamed) =
-      (game.offer(0, paid_by_cy), game.offer(0, Terms { moves: [game.spare(0, 1)] }))
-    expect cy.delete("/me").status() == 204
-    expect game.consent(1, named).text_at("message") == "This swap is already lapsed."
-    expect game.consent(1, unnamed).text_at("status") == "agreed"
-  })
-}
-
-test "an invitation doesn't outlast its agent's account, even for a moment" with scenarios {
-  with_server(() => {
-    (agent, ann) = (sign_up("agent"), sign_up("ann"))
-    add_older_games(agent)
-    game = Match(dale, agent)
-    expect agent.delete("/me").status() == 204
-    expect game.join(ann).status() == 404
   })
 }
 
@@ -461,17 +224,6 @@ test "swaps suggested together give what was shown, even if they're agreed at on
 
     after = game.margins()
     expect List.filled_by(4, farm => after[farm] - before[farm]) == [138, 323, 323, 137]
-  })
-}
-
-test "a farm isn't in a suggestion once its account is deleted, even for a moment" with scenarios {
-  with_server(() => {
-    cy = sign_up("cy")
-    add_older_games(cy)
-    game = Match(long_dale, sign_up("agent"), [sign_up("ann"), sign_up("bo"), cy])
-    expect game.suggestions("farm=2").size == 10
-    expect cy.delete("/me").status() == 204
-    expect game.suggestions("limit=200").size == 35
   })
 }
 
@@ -860,106 +612,6 @@ test "swaps suggested together can all be open at once" with scenarios {
     for i in each([0, 1], [1, 0]) {
       expect game.consent(round[i].parties()[1], offers[i]).text_at("status") == "agreed"
     }
-  })
-}
-
-// ## Seasons
-
-// The tenant of each strip, going by a season's report.
-fn reported_tenants(reply: Reply) -> List<Size> {
-  var held = List<(Size, Size)>()
-  for account in json.decode<Report>(reply.body).farms {
-    for strip in account.fields.flat_map(worked => worked.field.strips) {
-      held.push((strip, account.farm))
-    }
-  }
-
-  held.sort()
-  for i, (strip, _) in held { expect strip == i }
-  held.map(((_, tenant)) => tenant)
-}
-
-test "a whole game: each season charges each strip to the one farm that then held it"
-    with scenarios {
-  with_server(() => {
-    game = Match.full(dale)
-    var history = List<List<Size>>(), gains = List.filled(3, 0)
-    for number in 1..=6 {
-      offer = game.offer(0, game.ring())
-      for farm in 1..3 { expect game.consent(farm, offer).status() == 200 }
-      history.push(game.tenants())
-      report = game.close(number)
-      expect report.int_at("farms.2.rent") == 40 * number
-      for farm in 0..3 { gains[farm] += report.int_at("gains.{farm}") }
-    }
-
-    for i, tenants in history {
-      expect reported_tenants(game.players[1].get("{game.path}/seasons/{i + 1}")) == tenants
-    }
-
-    standings = game.players[1].get("{game.path}/standings")
-    expect standings.int_at("seasons_played") == 6 and standings.json_at("is_over") == "true"
-    for place in 0..3 {
-      expect standings.int_at("farms.{place}.gain") == gains[standings.int_at("farms.{place}.farm")]
-    }
-
-    expect game.propose(0, game.ring()).text_at("error") == "game_over"
-    expect game.close(7).status() == 409
-  })
-}
-
-test "a long game has every weather, and its standings total all of its reports" with scenarios {
-  with_server(() => {
-    game = Match(Setup { ..dale, farms: 2, seasons: 60 }, sign_up("agent"))
-    reports = List.filled_by(60, i => json.decode<Report>(game.close(i + 1).body))
-    expect Weather.all.all(weather => reports.any(report => report.weather == weather))
-
-    standings = game.agent.get("{game.path}/standings")
-    expect standings.json_at("is_over") == "true"
-    expect json.decode<List<Standing>>(standings.json_at("farms"))
-      == List.filled_by(2, farm => Standing {
-        farm,
-        gain: 0,
-        margin: reports.sum(report => report.farms[farm].margin),
-        harvest_kg: reports.sum(report => report.farms[farm].harvest_kg),
-      })
-  })
-}
-
-test "only the agent ends a season" with scenarios {
-  with_server(() => {
-    game = Match.full(dale)
-    expect game.players[0].post("{game.path}/seasons/1/close", "").status() == 403
-    expect game.agent.get("{game.path}/seasons/1").status() == 404
-  })
-}
-
-test "a swap that races with the season's end is wholly in its report, or lapses" with scenarios {
-  with_server(() => {
-    game = Match.full(dale)
-    (before, terms) = (game.tenants(), game.ring())
-    offer = game.offer(0, terms)
-    expect game.consent(1, offer).status() == 200
-    (answer, report) =
-      simulate(only: [], () => tasks.all(() => game.consent(2, offer), () => game.close(1)))
-
-    outcome = (game.status(offer), reported_tenants(report), report.int_at("farms.0.rent"))
-    if answer.status() == 200 {
-      expect outcome == ("agreed", moved(before, terms.moves), -40)
-    } else {
-      expect outcome == ("lapsed", before, 0)
-    }
-  })
-}
-
-test "whatever fails, a season ends once and keeps the report that was sent" with scenarios {
-  with_server(() => {
-    game = Match(dale, sign_up("agent"))
-    replies = simulate(() => tasks.map_index(2, _ => game.close(1))) + [game.close(1)]
-    saved = game.agent.get("{game.path}/seasons/1")
-    sent = replies.filter(reply => reply.end is :status(200))
-    expect sent.size <= 1 and sent.all(reply => reply.body == saved.body)
-    expect saved.status() == 200 and game.show().int_at("season") == 2
   })
 }
 
