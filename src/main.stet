@@ -11,9 +11,11 @@ import server/private_rows
 import server/saved_state
 import ./access
 import ./accounts
+import ./forecast_routes
 import ./game_routes
 import ./season_routes
 import ./state { database }
+import ./suggestion_routes
 import ./swap_routes
 
 // A route can read a game's rows only for someone who is in it, or who has its invitation.
@@ -31,6 +33,8 @@ fn add_routes(edit router: http.Router<Text>) {
   accounts.add_routes(edit router)
   game_routes.add_routes(edit router)
   swap_routes.add_routes(edit router)
+  forecast_routes.add_routes(edit router)
+  suggestion_routes.add_routes(edit router)
   season_routes.add_routes(edit router)
   router.health("/healthz", () => true)
 }

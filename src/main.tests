@@ -13,104 +13,6 @@ import ./matches {
 import ./samples { give, long_dale, pay }
 import ./swap { Terms }
 
-// ## Swaps
-
-test "terms can be weighed before and after they're proposed, which changes nothing"
-    with scenarios {
-  with_server(() => {
-    game = Match.full(dale)
-    (terms, player) = (game.ring(), game.players[1])
-    outlook = player.get("{game.path}/outlook")
-    weighed = player.post("{game.path}/forecast", json.encode(terms))
-    offer = game.offer(0, terms)
-    expect player.get("{offer}/forecast").body == weighed.body
-    expect player.get("{game.path}/outlook").body == outlook.body
-
-    for farm in 1..3 { expect game.consent(farm, offer).status() == 200 }
-    expect player.get("{offer}/forecast").text_at("error") == "not_open"
-    expect player.get("{game.path}/outlook").int_at("farms.1.margin")
-      == outlook.int_at("farms.1.margin") + weighed.int_at("changes.1.margin")
-  })
-}
-
-// ## Suggestions
-
-test "a suggestion has terms to propose and their forecast, and open swaps don't affect it"
-    with scenarios {
-  with_server(() => {
-    game = Match.full(long_dale)
-    reply = game.agent.get("{game.path}/suggestions")
-    terms = reply.json_at("suggestions.0.terms")
-    expect reply.int_at("suggestions.size") == 10
-    expect terms
-      == `{"moves":[{"strip":4,"from":1,"to":2},{"strip":16,"from":2,"to":1}],`
-        + `"rents":[{"payer":2,"payee":1,"amount":115}]}`
-    expect reply.json_at("suggestions.0.changes")
-      == game.agent.post("{game.path}/forecast", terms).json_at("changes")
-    expect scenarios.stored_rows("swaps").is_empty()
-
-    expect game.players[1].post("{game.path}/swaps", terms).status() == 201
-    expect game.ask("").body == reply.body
-  })
-}
-
-test "each option for suggestions is passed on" with scenarios {
-  with_server(() => {
-    game = Match.full(long_dale)
-    expect game.suggestions("limit=13").size == 13
-    expect game.suggestions("farm=3&limit=1").map(found => found.terms.moves)
-      == [[give(4, 1, 2), give(24, 3, 1), give(58, 2, 3)]]
-    expect game.suggestions("together=true&keep=0,29")[1].terms.moves
-      == [give(2, 3, 0), give(49, 0, 3)]
-    expect game.ask("together=false&keep=").body == game.ask("").body
-  })
-}
-
-test "swaps suggested together give what was shown, even if they're agreed at once" with scenarios {
-  with_server(() => {
-    game = Match.full(long_dale)
-    (before, round) = (game.margins(), game.suggestions("together=true"))
-    expect round.size == 2
-    match each("in order", "backward", "at once") {
-      "in order" => for suggestion in round { game.agree(suggestion.terms) }
-      "backward" => for suggestion in round.reversed() { game.agree(suggestion.terms) }
-      else => simulate(only: [], () => { _ = tasks.map_index(2, i => game.agree(round[i].terms)) })
-    }
-
-    after = game.margins()
-    expect List.filled_by(4, farm => after[farm] - before[farm]) == [138, 323, 323, 137]
-  })
-}
-
-test "suggestions are refused for bad options, to outsiders and after the last season"
-    with scenarios {
-  with_server(() => {
-    (game, outsider) = (Match.full(long_dale), sign_up("outsider"))
-    expect game.ask("farm=4").text_at("error") == "no_such_farm"
-    expect game.ask("keep=3,60").text_at("error") == "no_such_strip"
-    for options in [
-      "farm=4", "farm=-1", "farm=x", "farm=", "keep=3,60", "keep=x", "keep=3,", "keep=-1",
-      "keep=3&keep=4", "limit=0", "limit=201", "together=maybe",
-    ] {
-      expect game.ask(options).status() == 400
-      expect outsider.get("{game.path}/suggestions?{options}").status() == 404
-    }
-
-    expect game.close(1).status() == 200
-    expect game.ask("").status() == 409 and game.ask("").text_at("error") == "game_over"
-  })
-}
-
-// ## Plowing
-
-test "the outlook and forecasts charge a field for its cheapest way of plowing" with scenarios {
-  with_server(() => {
-    game = Match.full(long_dale)
-    expect game.margins() == [5_241, 5_239, 4_201, 4_463]
-    expect game.forecast(game.offer(0, Terms { moves: two_way().moves })) == [-15, 105]
-  })
-}
-
 // ## What one swap does to another
 
 // These two are for Long Dale. After the second, strip 4 is worth less to farm 2.
@@ -197,17 +99,6 @@ test "whatever fails, a swap is never saved without the lapses that it causes" w
     (offer, other) = (game.offer(2, exchange_of_4_and_38()), game.offer(2, exchange_beside_4()))
     _ = simulate(() => game.consent(3, other))
     expect game.status(offer) == if game.status(other) == "agreed" { "lapsed" } else { "open" }
-  })
-}
-
-test "swaps suggested together can all be open at once" with scenarios {
-  with_server(() => {
-    game = Match.full(long_dale)
-    round = game.suggestions("together=true").map(found => copy found.terms)
-    offers = round.map(terms => game.offer(terms.parties()[0], terms))
-    for i in each([0, 1], [1, 0]) {
-      expect game.consent(round[i].parties()[1], offers[i]).text_at("status") == "agreed"
-    }
   })
 }
 

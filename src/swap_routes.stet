@@ -1,20 +1,16 @@
-// The routes by which players weigh swaps, propose them and answer them.
+// The routes by which players propose swaps and answer them.
 import error
 import json { Json }
 import server/http { Created, Reply, Request, Response, SignedIn }
-import server/members { Members }
 import server/verbs { Verbs }
 import ./access
-import ./books { FarmAccount }
-import ./forecast { Effect }
-import ./game { Game }
 import ./leases { Move }
 import ./paging { Page, PageSize }
+import ./refusals { explain }
 import ./rents { Rent }
 import ./state { database }
-import ./suggestions { Suggestion }
-import ./swap { Refusal, Rents, Status, Swap, Terms }
-import ./valley { FarmId, StripId }
+import ./swap { Rents, Status, Swap, Terms }
+import ./valley { FarmId }
 
 pub fn add_routes(edit router: http.Router<Text>) {
   router.write("POST /games/:id/swaps", propose)
@@ -28,10 +24,6 @@ pub fn add_routes(edit router: http.Router<Text>) {
   })
 
   router.write("POST /games/:id/swaps/:swap_id/decline", decline)
-  router.read("GET /games/:id/outlook", show_outlook)
-  router.read("POST /games/:id/forecast", forecast_terms)
-  router.read("GET /games/:id/swaps/:swap_id/forecast", forecast_swap)
-  router.read("GET /games/:id/suggestions", suggest)
 }
 
 fn propose(caller: SignedIn<Text>, request: Request, id: Str, terms: Terms) -> Response {
@@ -136,114 +128,6 @@ fn decline(caller: SignedIn<Text>, request: Request, id: Str, swap_id: Str) -> R
     state.save_swap(id, swap_id, swap)
     http.json_of(200, swap_view(swap_id, swap))
   })
-}
-
-data Outlook is Json { farms: List<FarmAccount> }
-
-fn show_outlook(caller: SignedIn<Text>, request: Request, id: Str) -> Outlook {
-  database.read(request, state => {
-    Outlook { farms: forecast.outlook(access.viewer_for(state, caller, id).game) }
-  })
-}
-
-data Forecast is Json { changes: List<Effect> }
-
-fn Forecast.new(terms: Terms, game: Game) -> Forecast {
-  changes = forecast.effects(terms, game) catch refusal { fail explain(refusal) }
-  Forecast { changes }
-}
-
-fn forecast_terms(caller: SignedIn<Text>, request: Request, id: Str, terms: Terms) -> Forecast {
-  database.read(request, state => Forecast(terms, access.viewer_for(state, caller, id).game))
-}
-
-fn forecast_swap(caller: SignedIn<Text>, request: Request, id: Str, swap_id: Str) -> Forecast {
-  database.read(request, state => {
-    viewer = access.viewer_for(state, caller, id)
-    swap = viewer.swap(state, swap_id)
-    if swap.status is not :open { fail explain(:not_open(swap.status)) }
-    Forecast(swap.terms, viewer.game)
-  })
-}
-
-data SuggestionOptions {
-  farm: FarmId? = none,
-  keep: Text = "",
-  together: Bool = false,
-  limit: PageSize = suggestions.default_limit,
-}
-
-SuggestionOptions is http.Query { null_is_none = false }
-
-data Suggestions is Json { suggestions: List<Suggestion> }
-
-// The options are read late, so that an outsider gets 404 whatever they are.
-fn suggest(
-  caller: SignedIn<Text>,
-  request: Request,
-  id: Str,
-  sent: http.Later<SuggestionOptions>,
-) -> Suggestions {
-  accounts = database.members()
-  database.read(request, state => {
-    game = without_leavers(access.viewer_for(state, caller, id).game, accounts.value)
-    SuggestionOptions { farm, keep, together, limit } = sent.read()
-    wanted = suggestions.Wanted { farm, keep: read_strips(keep), together, limit }
-    found = suggestions.suggest(game, wanted) catch refusal { fail explain(refusal) }
-    Suggestions { suggestions: found }
-  })
-}
-
-// Reads a list such as "4,17".
-fn read_strips(text: Str) -> List<StripId> {
-  if text.is_empty() { return [] }
-  text.split(',').map(number => {
-    read_strip(number) else fail error.bad_request("`keep` has to be a list such as 4,17.")
-  })
-}
-
-fn read_strip(number: Str) -> StripId? { StripId.of(try number.to_int()) }
-
-// A game names a deleted account until it's cleared, but no swap with that farm can be agreed.
-fn without_leavers(game: Game, accounts: Members) -> Game {
-  players = game.players.map(player => {
-    if player is some(member) and accounts.get(member) is not none { copy player } else { none }
-  })
-
-  Game { ..game, players }
-}
-
-fn explain(refusal: Refusal) -> error.Error {
-  match refusal {
-    :game_over => error.conflict("The last season has ended.", code: "game_over")
-    :no_moves => error.bad_request("A swap has to move a strip.", code: "no_moves")
-    :strip_named_twice =>
-      error.bad_request("A strip can move only once in a swap.", code: "strip_named_twice")
-    :same_farm => error.bad_request("A farm can't deal with itself.", code: "same_farm")
-    :no_such_farm(farm) => error.bad_request("There's no farm {farm}.", code: "no_such_farm")
-    :no_such_strip(strip) => error.bad_request("There's no strip {strip}.", code: "no_such_strip")
-    :not_tenant(move) =>
-      error.conflict("Farm {move.from} doesn't hold strip {move.strip}.", code: "not_tenant")
-    :no_way_in(strips) => {
-      var message: error.Sentence = "These strips would have no way in:"
-      for strip in strips { message = "{message} {strip}" }
-      error.conflict(message, code: "no_way_in")
-    }
-    :not_a_party => error.forbidden("Your farm isn't in this swap.", code: "not_a_party")
-    :not_open(status) => error.conflict("This swap is already {status}.", code: "not_open")
-    :rents_changed => error.conflict(
-      "Read the swap again, and send its `rents` with your consent.",
-      code: "rents_changed",
-    )
-    :not_proposer => error.forbidden(
-      "Only the farm that proposed a swap can change its rent.",
-      code: "not_proposer",
-    )
-    :parties_changed => error.bad_request(
-      "The rents can't change which farms are in a swap.",
-      code: "parties_changed",
-    )
-  }
 }
 
 data SwapView is Json {

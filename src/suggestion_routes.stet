@@ -1,0 +1,64 @@
+// The route that suggests swaps, and how its options are read.
+import error
+import json { Json }
+import server/http { Request, SignedIn }
+import server/members { Members }
+import server/verbs { Verbs }
+import ./access
+import ./game { Game }
+import ./paging { PageSize }
+import ./refusals { explain }
+import ./state { database }
+import ./suggestions { Suggestion }
+import ./valley { FarmId, StripId }
+
+pub fn add_routes(edit router: http.Router<Text>) {
+  router.read("GET /games/:id/suggestions", suggest)
+}
+
+data SuggestionOptions {
+  farm: FarmId? = none,
+  keep: Text = "",
+  together: Bool = false,
+  limit: PageSize = suggestions.default_limit,
+}
+
+SuggestionOptions is http.Query { null_is_none = false }
+
+data Suggestions is Json { suggestions: List<Suggestion> }
+
+// The options are read late, so that an outsider gets 404 whatever they are.
+fn suggest(
+  caller: SignedIn<Text>,
+  request: Request,
+  id: Str,
+  sent: http.Later<SuggestionOptions>,
+) -> Suggestions {
+  accounts = database.members()
+  database.read(request, state => {
+    game = without_leavers(access.viewer_for(state, caller, id).game, accounts.value)
+    SuggestionOptions { farm, keep, together, limit } = sent.read()
+    wanted = suggestions.Wanted { farm, keep: read_strips(keep), together, limit }
+    found = suggestions.suggest(game, wanted) catch refusal { fail explain(refusal) }
+    Suggestions { suggestions: found }
+  })
+}
+
+// Reads a list such as "4,17".
+fn read_strips(text: Str) -> List<StripId> {
+  if text.is_empty() { return [] }
+  text.split(',').map(number => {
+    read_strip(number) else fail error.bad_request("`keep` has to be a list such as 4,17.")
+  })
+}
+
+fn read_strip(number: Str) -> StripId? { StripId.of(try number.to_int()) }
+
+// A game names a deleted account until it's cleared, but no swap with that farm can be agreed.
+fn without_leavers(game: Game, accounts: Members) -> Game {
+  players = game.players.map(player => {
+    if player is some(member) and accounts.get(member) is not none { copy player } else { none }
+  })
+
+  Game { ..game, players }
+}
