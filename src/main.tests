@@ -1,4 +1,4 @@
-// These tests run the real server on a simulated network, disk and clock.
+// The scenes that cover every route at once. Those on one subject are in that subject's own file.
 import json
 import sql
 import tasks
@@ -13,98 +13,9 @@ import ./matches {
 import ./samples { give, long_dale, pay }
 import ./swap { Terms }
 
-// ## What one swap does to another
+with scenarios
 
-// These two are for Long Dale. After the second, strip 4 is worth less to farm 2.
-fn exchange_of_4_and_38() -> Terms {
-  Terms { moves: [give(4, 1, 2), give(38, 2, 1)], rents: [pay(2, 1, 407)] }
-}
-
-fn exchange_beside_4() -> Terms {
-  Terms { moves: [give(10, 2, 3), give(11, 2, 3), give(39, 3, 2)] }
-}
-
-test "a swap stays open when another leaves it worth as much" with scenarios {
-  with_server(() => {
-    game = Match.full(long_dale)
-    offer = game.offer(2, exchange_of_4_and_38())
-    expect game.forecast(offer) == [253, 253]
-    game.agree(Terms { moves: [give(21, 2, 3), give(59, 3, 2)] })
-    expect game.status(offer) == "open" and game.forecast(offer) == [253, 253]
-    expect game.consent(1, offer).text_at("status") == "agreed"
-  })
-}
-
-test "a swap lapses when another makes it worth less to its proposer" with scenarios {
-  with_server(() => {
-    game = Match.full(long_dale)
-    offer = game.offer(2, exchange_of_4_and_38())
-    game.agree(exchange_beside_4())
-    weighed = game.agent.post("{game.path}/forecast", json.encode(exchange_of_4_and_38()))
-    expect weighed.int_at("changes.1.margin") == -27
-    expect game.status(offer) == "lapsed"
-    expect refusal(game.consent(1, offer)) == (409, "not_open")
-
-    kill()
-    start([])
-    expect refusal(game.consent(1, offer)) == (409, "not_open")
-  })
-}
-
-test "a swap lapses only if the farm that it's worth less to has consented" with scenarios {
-  with_server(() => {
-    game = Match.full(long_dale)
-    offer = game.offer(0, Terms { ..three_way(), rents: [pay(0, 1, 113), pay(2, 1, 181)] })
-    expect game.forecast(offer) == [258, 257, 257]
-    farm = each(1, 2)
-    expect game.consent(farm, offer).status() == 200
-    game.agree(exchange_beside_4())
-    if farm == 2 {
-      expect game.status(offer) == "lapsed"
-    } else {
-      expect game.status(offer) == "open" and game.forecast(offer) == [258, 257, 42]
-      expect game.agent.get(offer).json_at("consents") == "[0,1]"
-    }
-  })
-}
-
-test "a swap lapses when another takes away a way in that it needs" with scenarios {
-  with_server(() => {
-    game = Match.full(long_dale)
-    offer = game.offer(2, Terms { moves: [give(34, 2, 3)] })
-    game.agree(Terms { moves: [give(32, 3, 1)] })
-    expect game.status(offer) == "lapsed"
-  })
-}
-
-test "when a consent races with a swap that would spoil it, it's never agreed at a loss"
-    with scenarios {
-  with_server(() => {
-    game = Match.full(long_dale)
-    offers = [game.offer(2, exchange_of_4_and_38()), game.offer(2, exchange_beside_4())]
-    statuses =
-      simulate(only: [], () => tasks.map_index(2, i => game.consent([1, 3][i], offers[i]).status()))
-
-    // Each makes the other worth less to farm 2.
-    expect statuses.sorted() == [200, 409]
-    for i, offer in offers {
-      expect game.status(offer) == if statuses[i] == 200 { "agreed" } else { "lapsed" }
-    }
-  })
-}
-
-test "whatever fails, a swap is never saved without the lapses that it causes" with scenarios {
-  with_server(() => {
-    game = Match.full(long_dale)
-    (offer, other) = (game.offer(2, exchange_of_4_and_38()), game.offer(2, exchange_beside_4()))
-    _ = simulate(() => game.consent(3, other))
-    expect game.status(offer) == if game.status(other) == "agreed" { "lapsed" } else { "open" }
-  })
-}
-
-// ## Every route
-// These tests find the routes by themselves. To them, a customer is one game and its people.
-
+// Two of these tests find the routes by themselves. To them, a customer is one game and its people.
 fn set_up_customer(name: Str) -> Customer {
   game = Match.full(Setup { ..dale, name })
   expect game.consent(1, game.offer(0, Terms { moves: [game.spare(0, 1)] })).status() == 200
@@ -144,7 +55,7 @@ fn invitations(_query: Sql) -> List<List<Text?>> {
     .map(game => [some(game.invitation)])
 }
 
-test "each route keeps games apart" with scenarios {
+test "each route keeps games apart" {
   set_time_limit(5m)
 
   // An invitation works for whoever has it.
@@ -157,7 +68,7 @@ test "each route keeps games apart" with scenarios {
 }
 
 // The test above knows a leak by its text, and these replies have only numbers.
-test "an outsider can't read a game's figures" with scenarios {
+test "an outsider can't read a game's figures" {
   with_server(() => {
     (game, outsider) = (Match.full(dale), Match.full(fell).agent)
     expect game.close(1).status() == 200
@@ -191,7 +102,7 @@ fn Match.probe(self, client: TestClient, offer: Str, terms: Str) -> List<(Int, T
   replies.map(reply => (Int(reply.status()), copy reply.body))
 }
 
-test "an outsider is sent the same replies whether or not a game exists" with scenarios {
+test "an outsider is sent the same replies whether or not a game exists" {
   with_server(() => {
     (game, other) = (Match.full(dale), Match.full(fell))
     expect game.consent(1, game.offer(0, Terms { moves: [game.spare(0, 1)] })).status() == 200
@@ -205,7 +116,7 @@ test "an outsider is sent the same replies whether or not a game exists" with sc
   })
 }
 
-test "whoever is refused, and at whatever stage of a game, they're told why" with scenarios {
+test "whoever is refused, and at whatever stage of a game, they're told why" {
   with_server(() => {
     game = Match.full(dale)
     (offer, terms) = (game.offer(0, game.ring()), json.encode(game.ring()))
@@ -221,9 +132,9 @@ test "whoever is refused, and at whatever stage of a game, they're told why" wit
   })
 }
 
-// This sends thousands of generated requests, and fails if one breaks a rule in state.stet, causes
+// This sends thousands of generated requests, and fails if one breaks a rule in rules.stet, causes
 // a panic or gets a 500.
-test "no sequence of requests breaks a rule" (seed: request_search.Seed) with scenarios {
+test "no sequence of requests breaks a rule" (seed: request_search.Seed) {
   set_time_limit(120s)
   request_search.run(with_server, seed, set_up_customer)
 }
