@@ -1,9 +1,26 @@
-import server/scenarios { wait }
+import server/scenarios { anonymous, as_user, wait }
 import ./matches { Match, add_older_games, dale, refusal, sign_up, with_server }
 import ./samples { long_dale, pay }
 import ./swap { Terms }
 
 with scenarios
+
+// ## Sessions
+
+test "logging out ends one session, and the other can delete the account" {
+  with_server(() => {
+    first = sign_up("ann")
+    second =
+      as_user("ann").with_login(anonymous().post("/login", "name=ann&password=ann+password", :form))
+    _ = first.post("/logout", "")
+    expect first.get("/games").status() == 401 and second.get("/games").status() == 200
+
+    expect second.call("DELETE", "/me", `{"password":"a long`).status() == 400
+    expect second.get("/games").status() == 200
+    expect second.call("DELETE", "/me", `{"password":null}`).status() == 204
+    expect second.get("/games").status() == 401
+  })
+}
 
 // ## Deleting an account
 

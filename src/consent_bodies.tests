@@ -4,7 +4,6 @@ import random
 import server/scenarios
 import ./matches { Match, dale, refusal, rents_body, sign_up, two_way, with_server }
 import ./samples { long_dale, pay }
-import ./swap { Terms }
 
 with scenarios
 
@@ -88,6 +87,21 @@ test "a consent that can't be read is refused, and changes nothing" {
   })
 }
 
+test "a bad body is refused after the agent is, and before a bystander or a closed swap" {
+  with_server(() => {
+    game = Match.full(long_dale)
+    offer = game.offer(0, two_way(rent: 60))
+    (path, body) = ("{offer}/consent", `{"consent":false}`)
+    expect refusal(game.agent.post(path, body)) == (403, "not_player")
+    expect game.players[2].post(path, body).status() == 400
+    expect refusal(game.consent(2, offer)) == (403, "not_a_party")
+
+    expect game.players[1].post("{offer}/decline", "").status() == 200
+    expect game.players[1].post(path, body).status() == 400
+    expect refusal(game.consent(1, offer)) == (409, "not_open")
+  })
+}
+
 // Cuts a stretch out of the body, and may put something else there.
 fn garbled(body: Str, edit rng: random.Rng) -> List<u8> {
   from = rng.below(body.size + 1)
@@ -105,7 +119,7 @@ fn garbled(body: Str, edit rng: random.Rng) -> List<u8> {
 test "however a consent is garbled, it counts for no rent that it doesn't name" (seed: Int) {
   with_server(() => {
     game = Match.full(long_dale)
-    offer = game.offer(0, Terms { ..two_way(), rents: [pay(1, 0, 777)] })
+    offer = game.offer(0, two_way(rent: 777))
     proposed = game.agent.get(offer).body
     var rng = random.new(seed)
     for _ in 0..50 {

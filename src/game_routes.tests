@@ -1,6 +1,6 @@
 import tasks
 import server/scenarios { anonymous }
-import ./matches { Match, dale, refusal, sign_up, with_server }
+import ./matches { Match, dale, refusal, sign_up, two_way, with_server }
 import ./samples { long_dale }
 
 with scenarios
@@ -76,6 +76,21 @@ test "someone who can't take a farm is told why" {
     expect newcomer.text_at("message") == "Every farm in this game already has a player."
     expect refusal(player) == (409, "already_in_game")
     expect player.text_at("message") == "You're already in this game, so you can't take a farm."
+  })
+}
+
+test "a swap waits for a vacant farm's player, and a farm can be taken after the last season" {
+  with_server(() => {
+    var game = Match(long_dale, sign_up("agent"), [sign_up("ann")])
+    (offer, bo) = (game.offer(0, two_way(rent: 60)), sign_up("bo"))
+    expect game.join(bo).int_at("your_farm") == 1
+    game.players.push(bo)
+    expect game.consent(1, offer).text_at("status") == "agreed"
+    expect game.margins() == [5_286, 5_284, 4_201, 4_463]
+
+    expect game.close(1).status() == 200
+    late = game.join(sign_up("cy"))
+    expect late.status() == 201 and late.int_at("your_farm") == 2
   })
 }
 

@@ -43,6 +43,21 @@ test "a swap lapses when another makes it worth less to its proposer" {
   })
 }
 
+test "a swap lapses when it's worth less to its proposer, even if it's still a gain" {
+  with_server(() => {
+    game = Match.full(long_dale)
+    terms = Terms { moves: [give(4, 1, 2), give(16, 2, 1)], rents: [pay(2, 1, 115)] }
+    (proposer, status) = each((2, "lapsed"), (1, "open"))
+    offer = game.offer(proposer, terms)
+    expect game.forecast(offer) == [323, 323]
+
+    game.agree(Terms { moves: [give(12, 3, 2), give(58, 2, 3)] })
+    weighed = game.agent.post("{game.path}/forecast", json.encode(terms))
+    expect [0, 1].map(i => weighed.int_at("changes.{i}.margin")) == [323, 317]
+    expect game.status(offer) == status
+  })
+}
+
 test "a swap lapses only if the farm that it's worth less to has consented" {
   with_server(() => {
     game = Match.full(long_dale)

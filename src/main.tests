@@ -1,16 +1,12 @@
 // The scenes that cover every route at once. Those on one subject are in that subject's own file.
 import json
 import sql
-import tasks
 import server/access_test { Customer }
 import server/request_search
-import server/scenarios { Reply, TestClient, anonymous, as_user, kill, start, wait }
+import server/scenarios { TestClient, anonymous }
 import ./game { Setup }
-import ./matches {
-  Match, add_older_games, dale, fell, is_explained, moved, refusal, rents_body, sign_up, three_way,
-  two_way, with_server,
-}
-import ./samples { give, long_dale, pay }
+import ./matches { Match, dale, fell, is_explained, refusal, rents_body, sign_up, with_server }
+import ./samples { pay }
 import ./swap { Terms }
 
 with scenarios

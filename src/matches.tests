@@ -91,7 +91,7 @@ pub fn Match.tenants(self) -> List<Size> { @strips().map(strip => strip.tenant) 
 
 pub fn Match.margins(self) -> List<Int> {
   outlook = @agent.get("{@path}/outlook")
-  List.filled_by(@players.size, farm => outlook.int_at("farms.{farm}.margin"))
+  List.filled_by(outlook.int_at("farms.size"), farm => outlook.int_at("farms.{farm}.margin"))
 }
 
 pub fn Match.rises_since(self, before: [Int]) -> List<Int> {
@@ -135,8 +135,8 @@ pub fn Match.ring(self) -> Terms {
 }
 
 // These two are for Long Dale.
-pub fn two_way() -> Terms {
-  Terms { moves: [give(49, 0, 1), give(6, 1, 0)], rents: [pay(1, 0, 250)] }
+pub fn two_way(rent: Int = 250) -> Terms {
+  Terms { moves: [give(49, 0, 1), give(6, 1, 0)], rents: [pay(1, 0, rent)] }
 }
 
 pub fn three_way() -> Terms {

@@ -2,7 +2,9 @@
 import tasks
 import server/scenarios { kill, start }
 import ./matches { Match, refusal, rents_body, sign_up, three_way, two_way, with_server }
+import ./rents { Rent }
 import ./samples { long_dale, pay }
+import ./swap { Terms }
 
 with scenarios
 
@@ -76,6 +78,20 @@ test "a farm that consented before a change of rent has to consent again" {
     // The same request again is no change, so farm 2's consent stands.
     expect game.change_rents(0, offer, [pay(1, 0, 900)]).json_at("consents") == "[0,2]"
     expect game.consent_at(1, offer, [pay(1, 0, 900)]).text_at("status") == "agreed"
+  })
+}
+
+test "the same rents in another order are other rents" {
+  with_server(() => {
+    game = Match.full(long_dale)
+    owed: List<Rent> = [pay(0, 1, 113), pay(2, 1, 181)]
+    offer = game.offer(0, Terms { ..three_way(), rents: owed })
+    expect refusal(game.consent_at(1, offer, owed.reversed())) == (409, "rents_changed")
+    expect game.consent(1, offer).json_at("consents") == "[0,1]"
+
+    expect game.change_rents(0, offer, owed.reversed()).json_at("consents") == "[0]"
+    expect refusal(game.consent(1, offer)) == (409, "rents_changed")
+    expect game.consent_at(1, offer, owed.reversed()).json_at("consents") == "[0,1]"
   })
 }
 

@@ -1,7 +1,9 @@
 import tasks
 import server/scenarios { Reply }
 import ./game { Setup }
-import ./matches { Match, dale, moved, sign_up, with_server }
+import ./matches { Match, dale, moved, sign_up, two_way, with_server }
+import ./samples { give, long_dale, pay }
+import ./swap { Terms }
 
 with scenarios
 
@@ -62,6 +64,22 @@ test "a long game has every weather, and its standings total all of its reports"
         margin: reports.sum(report => report.farms[farm].margin),
         harvest_kg: reports.sum(report => report.farms[farm].harvest_kg),
       })
+  })
+}
+
+test "rent runs on when the strips go back, until another swap offsets it" {
+  with_server(() => {
+    game = Match.full(Setup { ..long_dale, seasons: 6 })
+    game.agree(two_way(rent: 60))
+    game.agree(Terms { moves: [give(49, 1, 0), give(6, 0, 1)] })
+    expect game.close(1).json_at("gains") == "[60,-60,0,0]"
+    standings = game.agent.get("{game.path}/standings")
+    expect List.filled_by(4, place => standings.int_at("farms.{place}.farm")) == [0, 2, 3, 1]
+
+    game.agree(Terms { ..two_way(), rents: [pay(0, 1, 60)] })
+    outlook = game.agent.get("{game.path}/outlook")
+    for farm in 0..4 { expect outlook.int_at("farms.{farm}.rent") == 0 }
+    expect game.margins() == [5_226, 5_344, 4_201, 4_463]
   })
 }
 
