@@ -11,7 +11,7 @@ import ./deal { FarmCount }
 import ./game { Game, Name, SeasonCount, SeatRefusal, Setup }
 import ./geometry { Rect }
 import ./map_page
-import ./paging { Page, Wanted }
+import ./paging { Page, PageQuery }
 import ./state { database }
 import ./valley { FarmId, Soil, StripId }
 import ./ways { Way }
@@ -41,10 +41,10 @@ fn create(caller: SignedIn<Text>, request: Request, new: NewGame) -> Response {
 
 data GameSummary is Json { id: Text, name: Text, your_farm: FarmId? }
 
-fn list(caller: SignedIn<Text>, request: Request, wanted: Wanted) -> Page<GameSummary> {
+fn list(caller: SignedIn<Text>, request: Request, query: PageQuery) -> Page<GameSummary> {
   database.read(request, state => {
     rows = state.games.all_with_key(it => it.member, caller.id)
-    ids = rows.page(wanted.from, wanted.limit, (id, _) => copy id)
+    ids = rows.page(query.from, query.limit, (id, _) => copy id)
     items = ids.items.map(id => {
       viewer = access.viewer_for(state, caller, id)
       GameSummary { id, name: viewer.game.name, your_farm: viewer.farm() }

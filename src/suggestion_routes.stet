@@ -6,7 +6,6 @@ import server/members { Members }
 import server/verbs { Verbs }
 import ./access
 import ./game { Game }
-import ./paging { PageSize }
 import ./refusals { explain }
 import ./state { database }
 import ./suggestions { Suggestion }
@@ -16,14 +15,16 @@ pub fn add_routes(edit router: http.Router<Text>) {
   router.read("GET /games/:id/suggestions", suggest)
 }
 
-data SuggestionOptions {
+// A `suggestions.Wanted` as it's sent, with `keep` still to be read.
+data SuggestionQuery {
   farm: FarmId? = none,
   keep: Text = "",
   together: Bool = false,
-  limit: PageSize = suggestions.default_limit,
+  limit: suggestions.Limit = suggestions.default_limit,
 }
 
-SuggestionOptions is http.Query { null_is_none = false }
+// This refuses a blank `farm=`, which would otherwise count as left out and ask for every farm.
+SuggestionQuery is http.Query { null_is_none = false }
 
 data Suggestions is Json { suggestions: List<Suggestion> }
 
@@ -32,12 +33,12 @@ fn suggest(
   caller: SignedIn<Text>,
   request: Request,
   id: Str,
-  sent: http.Later<SuggestionOptions>,
+  sent: http.Later<SuggestionQuery>,
 ) -> Suggestions {
   accounts = database.members()
   database.read(request, state => {
     game = without_leavers(access.viewer_for(state, caller, id).game, accounts.value)
-    SuggestionOptions { farm, keep, together, limit } = sent.read()
+    SuggestionQuery { farm, keep, together, limit } = sent.read()
     wanted = suggestions.Wanted { farm, keep: read_strips(keep), together, limit }
     found = suggestions.suggest(game, wanted) catch refusal { fail explain(refusal) }
     Suggestions { suggestions: found }

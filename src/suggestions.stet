@@ -3,7 +3,6 @@ import json { Json }
 import ./forecast { Effect }
 import ./game { Game }
 import ./leases { Move }
-import ./paging { PageSize }
 import ./rounds
 import ./shares { Gain, Gains }
 import ./swap { Refusal, Terms }
@@ -11,6 +10,9 @@ import ./trades { Market, ParcelId }
 import ./valley { FarmId, StripId }
 
 const least_share = 10
+
+// How many suggestions may be asked for.
+pub type Limit = Int where 1 <= it <= 200
 pub const default_limit = 10
 
 // `farm` has to be in each swap, and none may move a strip in `keep`. If they're wanted `together`,
@@ -19,7 +21,7 @@ pub data Wanted {
   farm: FarmId? = none,
   keep: List<StripId> = [],
   together: Bool = false,
-  limit: PageSize = default_limit,
+  limit: Limit = default_limit,
 }
 
 pub data Suggestion is Json { terms: Terms, changes: List<Effect> }

@@ -1,11 +1,12 @@
 // The routes by which players propose swaps and answer them.
 import error
+import format
 import json { Json }
 import server/http { Created, Reply, Request, Response, SignedIn }
 import server/verbs { Verbs }
 import ./access
 import ./leases { Move }
-import ./paging { Page, PageSize }
+import ./paging { Page, PageQuery }
 import ./refusals { explain }
 import ./rents { Rent }
 import ./state { database }
@@ -37,13 +38,14 @@ fn propose(caller: SignedIn<Text>, request: Request, id: Str, terms: Terms) -> R
   })
 }
 
-data WantedSwaps is http.Query { status: Status = :open, from: Text = "", limit: PageSize = 50 }
+data SwapQuery is http.Query { status: Status = :open, page: format.Flat<PageQuery> }
 
-fn list(caller: SignedIn<Text>, request: Request, id: Str, wanted: WantedSwaps) -> Page<SwapView> {
+fn list(caller: SignedIn<Text>, request: Request, id: Str, query: SwapQuery) -> Page<SwapView> {
+  PageQuery { from, limit } = query.page.value
   database.read(request, state => {
     viewer = access.viewer_for(state, caller, id)
-    rows = state.swaps.all_with_key(it => it.status, (id, wanted.status.name))
-    page = rows.page(wanted.from, wanted.limit, ((_, swap_id), stored) => {
+    rows = state.swaps.all_with_key(it => it.status, (id, query.status.name))
+    page = rows.page(from, limit, ((_, swap_id), stored) => {
       swap_view(swap_id, try viewer.open_swap(stored))
     })
 
