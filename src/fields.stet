@@ -3,12 +3,8 @@ import graph
 import json { Json }
 import ./geometry { Point, Rect }
 import ./leases { Leases }
+import ./plowing { is_exact_if_alone, is_no_dearer_joined }
 import ./valley { FarmId, StripId, Valley }
-
-const plow_width = 3
-
-// Every field is finished with two laps around its edge.
-const finishing_turns = 8
 
 pub data Field is Json {
   tenant: FarmId,
@@ -60,6 +56,7 @@ pub fn survey_farm(valley: Valley, tenant: FarmId, held: [StripId]) -> List<Fiel
 
   claim every field in result {
     is_no_dearer_joined(field.turns, field.strips.map(strip => valley.strips[strip].bounds))
+      and is_exact_if_alone(field.turns, field.strips.map(strip => valley.strips[strip].bounds))
   }
 
   join_strips(valley, held).map(strips => {
@@ -71,18 +68,10 @@ pub fn survey_farm(valley: Valley, tenant: FarmId, held: [StripId]) -> List<Fiel
       area: plots.sum(plot => plot.area()),
       gate,
       distance,
-      turns: turns(plots),
+      turns: plowing.turns(plots),
     }
   })
 }
-
-// A field never takes more turns than its plots would apart.
-spec fn is_no_dearer_joined(field_turns: Int, plots: [Rect]) -> Bool {
-  apart = plots.sum(plot => turns_alone(plot))
-  field_turns <= apart and (plots.size > 1 or field_turns == apart)
-}
-
-spec fn turns_alone(plot: Rect) -> Int { min(plot.width(), plot.height()).ceil_div(3) + 8 }
 
 // The strips of each field, in the order that they're given.
 fn join_strips(valley: Valley, held: [StripId]) -> List<List<StripId>> {
@@ -143,42 +132,4 @@ fn gates(valley: Valley, plot: Rect) -> List<Point> {
 // The side lanes are dead ends, so the only route from one to another is by the road.
 fn lane_distance(a: Point, b: Point) -> Int {
   if a.x == b.x { (a.y - b.y).abs() } else { a.y.abs() + (a.x - b.x).abs() + b.y.abs() }
-}
-
-// The tractor turns once for each pass, and plows in whichever of three ways takes fewest: all east
-// to west, all north to south, or each plot along its own length.
-fn turns(plots: [Rect]) -> Int {
-  claim if plots.size > 0 { is_no_dearer_joined(result, plots) }
-
-  wide = plots.filter(plot => plot.width() > plot.height())
-  tall = plots.filter(plot => plot.width() <= plot.height())
-  lengthwise = east_edge(wide) + north_edge(tall)
-  proof short_sides_add_up(plots)
-  min(min(east_edge(plots), north_edge(plots)), lengthwise).ceil_div(plow_width) + finishing_turns
-}
-
-// The meters that passes from west to east have to cover. A pass carries straight on where one of
-// these plots meets another.
-fn east_edge(plots: [Rect]) -> Int {
-  claim result <= plots.sum(plot => plot.height())
-  claim if plots.size <= 1 { result == plots.sum(plot => plot.height()) }
-
-  plots.sum(plot => plot.height() - plots.sum(other => plot.border_to_east(other)))
-}
-
-// The same for passes from south to north.
-fn north_edge(plots: [Rect]) -> Int {
-  claim result <= plots.sum(plot => plot.width())
-  claim if plots.size <= 1 { result == plots.sum(plot => plot.width()) }
-
-  plots.sum(plot => plot.width() - plots.sum(other => plot.border_to_north(other)))
-}
-
-// The plots' passes apart would cover all of their short sides.
-proof fn short_sides_add_up(plots: [Rect]) {
-  claim plots.filter(plot => plot.width() > plot.height()).sum(plot => plot.height())
-      + plots.filter(plot => plot.width() <= plot.height()).sum(plot => plot.width())
-    <= 3 * (plots.sum(plot => turns_alone(plot)) - 8 * plots.size)
-
-  if plots.size > 0 { short_sides_add_up(plots[..plots.size - 1]) }
 }

@@ -87,5 +87,6 @@ fn label(plot: Rect, words: Str, ink: Str) -> Html {
     """
 }
 
-// Steps of the golden angle keep the hues apart, however many farms there are.
+// Steps of about the golden angle spread the hues out, but farms 21 apart nearly match. So each
+// strip's label names its tenant too.
 fn color(farm: FarmId) -> Text { "hsl({(45 + farm * 137) % 360}, 60%, 72%)" }
