@@ -10,7 +10,7 @@ import server/private_rows { Private, Reader }
 import server/saved_state { Tx }
 import ./game { Game, Role }
 import ./season { Report }
-import ./state { State }
+import ./state { State, has_deleted_agent }
 import ./swap { Swap }
 import ./valley { FarmId }
 
@@ -78,7 +78,7 @@ pub fn invited_to(state: State, accounts: Members, game_id: Str, invitation: Str
   }
 
   game = find_game(state, private_rows.read_as(game_id))
-  _ = error.found(accounts.get(game.agent))
+  if has_deleted_agent(game, accounts) { fail error.not_found() }
   error.found(if sha256.constant_time_eq(game.invitation, invitation) { some(game) } else { none })
 }
 

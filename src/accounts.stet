@@ -1,4 +1,4 @@
-// Signing up, logging in and leaving.
+// Signing up, logging in and deleting an account.
 import error
 import json
 import server/account
@@ -14,12 +14,12 @@ pub fn add_routes(edit router: http.Router<Text>) {
   router.with(members.slow, group => {
     group.write("POST /join", join)
     group.write("POST /login", log_in)
-    group.write("DELETE /me", leave)
+    group.write("DELETE /me", delete_account)
   })
 
   database.background(edit router, operator => {
     members.clean_up_removed(operator, database, (state, tx, _) => {
-      state.remove_member_from_a_game(tx.user_id)
+      state.clear_account_from_a_game(tx.user_id)
     })
   })
 }
@@ -39,7 +39,7 @@ fn log_out(caller: SignedIn<Text>, request: Request) -> Response {
 }
 
 // A password that's sent has to be right. For ten minutes after logging in, it can be left out.
-fn leave(caller: SignedIn<Text>, request: Request, body: http.Body) -> Response {
+fn delete_account(caller: SignedIn<Text>, request: Request, body: http.Body) -> Response {
   password = account.password_if_sent(request)
   if password is none and has_password(body) {
     fail error.forbidden("The password has to be text.", code: "bad_password")

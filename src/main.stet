@@ -25,7 +25,7 @@ claim never uses private_rows.read_as except [
   access.invited_to,
   state.State.lapse_swaps,
   state.State.save_holdings,
-  state.State.remove_member_from_a_game,
+  state.State.clear_account_from_a_game,
   state.State.rules,
 ]
 

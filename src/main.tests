@@ -23,8 +23,8 @@ fn set_up_customer(name: Str) -> Customer {
   expect game.change_rents(0, haggled, [pay(0, 2, 30)]).status() == 200
   expect game.consent_at(1, haggled, [pay(0, 2, 30)]).status() == 200
   _ = game.offer(0, game.ring())
-  leaving = json.object().put("password", "{name}-leaver password").finish()
-  expect sign_up("{name}-leaver").call("DELETE", "/me", leaving).status() == 204
+  password = json.object().put("password", "{name}-deleted password").finish()
+  expect sign_up("{name}-deleted").call("DELETE", "/me", password).status() == 204
 
   // The test knows a leak by its text, and some replies have only numbers. So it also makes sure
   // that every route of a game turns a stranger away.

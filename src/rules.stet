@@ -44,11 +44,11 @@ fn no_swap_inherited(before: State, after: State) -> Bool {
   after.games.all_changes(before.games, (id, old_row, new_row) => {
     (some(old_stored), some(new_stored)) = (old_row, new_row) else return true
     (was, now) = (contents(old_stored), contents(new_stored))
-    now.keeps_players_of(was) or leavers_have_no_open_swap(after, id, was, now)
+    now.keeps_players_of(was) or vacated_farms_have_no_open_swap(after, id, was, now)
   })
 }
 
-fn leavers_have_no_open_swap(state: State, game_id: Str, was: Game, now: Game) -> Bool {
+fn vacated_farms_have_no_open_swap(state: State, game_id: Str, was: Game, now: Game) -> Bool {
   every farm, player in was.players {
     player is none
       or (farm < now.players.size and now.players[farm] == player)
@@ -90,7 +90,7 @@ fn is_in(game: Game, user_id: Str) -> Bool {
 // rules are only proved.
 
 // No swap is agreed once the player of a farm that it names has deleted their account.
-spec fn no_leaver_agrees(before: State, after: State, accounts: Members) -> Bool {
+spec fn no_deleted_party_agrees(before: State, after: State, accounts: Members) -> Bool {
   every key: (Text, Text) {
     if became_agreed(before.swaps.row(key), after.swaps.row(key)) {
       after.swaps.row(key) is some(swap)
@@ -109,7 +109,7 @@ spec fn parties_have_accounts(terms: Terms, players: List<Text?>, accounts: Memb
 }
 
 // Nobody takes a farm once the game's agent has deleted their account.
-spec fn no_leaver_invites(before: State, after: State, accounts: Members) -> Bool {
+spec fn no_deleted_agent_invites(before: State, after: State, accounts: Members) -> Bool {
   every id: Text {
     if before.games.row(id) is some(was) and after.games.row(id) is some(now) {
       accounts.get(contents(was).agent) is not none or contents(was).keeps_players_of(contents(now))

@@ -1,6 +1,6 @@
 // The stored data, and the rules that it follows. Rows are kept in memory, and each change is
 // synced to a log on disk before its response is sent.
-part rules
+part deleted_accounts, rules
 
 import server/members { Members }
 import server/private_rows { Private }
@@ -135,21 +135,11 @@ pub fn State.add_consent(
   answered.consent(farm, edit swapped, seen)
 
   // The swap is still open only because its game hasn't yet been cleared of that account.
-  if has_lost_a_party(swap.terms, game, accounts) { fail Refusal.not_open(:lapsed) }
+  if has_deleted_party(swap.terms, game, accounts) { fail Refusal.not_open(:lapsed) }
 
   @save_swap(game_id, id, answered)
   if answered.status is :agreed { @save_holdings(game_id, swapped) }
   answered
-}
-
-// Whether the player of a farm that these terms name has deleted their account.
-fn has_lost_a_party(terms: Terms, game: Game, accounts: Members) -> Bool {
-  claim result != parties_have_accounts(terms, game.players, accounts)
-
-  parties = terms.parties()
-  any farm, player in game.players {
-    parties.has(farm) and player is some(member) and accounts.get(member) is none
-  }
 }
 
 // Saves just the leases and the rents, since a player's copy of a game has no invitation. The open
@@ -256,23 +246,6 @@ spec fn is_same_offer(was: Swap, now: Swap) -> Bool {
     and now.has_changed_rents == was.has_changed_rents
 }
 
-// Deletes one game that a removed member ran, or vacates one farm that they played. All of their
-// games could be too much for one change. Returns false once none is left.
-pub fn State.remove_member_from_a_game(edit self, member: Str) -> Bool {
-  [id] = @games.all_with_key(it => it.member, member).limit(1).keys() else return false
-  var game = @game(id) else panic("the index lists only games that exist")
-  match game.role_of(member) else panic("the index lists only the member's games") {
-    :agent => @remove_game(id)
-    :player(farm) => {
-      game.players[farm] = none
-      @save_game(id, game)
-      @lapse_swaps(id, :with_party(farm))  // The farm's next player hasn't consented to them.
-    }
-  }
-
-  true
-}
-
 // The game that's saved under an id. Only claims can call this.
 pub spec fn State.saved_game(self, id: Str) -> Game? {
   stored = try @games.row(id)
@@ -373,8 +346,8 @@ pub State is saved_state.Stored {
     proved require kept_agent_reports
 
     if not tx.skips_proof {
-      proved require no_leaver_agrees(before, after, tx.members)
-      proved require no_leaver_invites(before, after, tx.members)
+      proved require no_deleted_party_agrees(before, after, tx.members)
+      proved require no_deleted_agent_invites(before, after, tx.members)
     }
 
     // These limits are for each farm, so that one player can't use up another's share.

@@ -169,11 +169,11 @@ test "a farm has at most 20 open proposals, and 500 in all" {
   expect after_adding(500, swap) == "You have proposed too many swaps in this game."
 }
 
-test "a removed player's open swaps lapse, and a removed agent's are deleted" {
+test "when an account is deleted, a player's open swaps lapse, and an agent's go with the game" {
   (member, status) = each(("bo", some(Status.open)), ("ann", some(Status.lapsed)), ("agent", none))
   var state = with_offer()
-  expect state.remove_member_from_a_game(member)
-  expect not state.remove_member_from_a_game(member)
+  expect state.clear_account_from_a_game(member)
+  expect not state.clear_account_from_a_game(member)
   expect state.swaps.get(("g", "s")).map(stored => contents(stored).status) == status
 }
 
@@ -308,7 +308,7 @@ test "a player who leaves has no swap left open" {
   game.players[farm] = none
   broken = broken_rule(with_offer(), user_id, state => state.save_game("g", game))
   expect broken == if is_party { "a player who leaves has no swap left open" } else { none }
-  expect broken_rule(with_offer(), user_id, state => _ = state.remove_member_from_a_game(user_id))
+  expect broken_rule(with_offer(), user_id, state => _ = state.clear_account_from_a_game(user_id))
     is none
 }
 

@@ -2,12 +2,10 @@
 import error
 import json { Json }
 import server/http { Request, SignedIn }
-import server/members { Members }
 import server/verbs { Verbs }
 import ./access
-import ./game { Game }
 import ./refusals { explain }
-import ./state { database }
+import ./state { database, without_deleted_players }
 import ./suggestions { Suggestion }
 import ./valley { FarmId, StripId }
 
@@ -37,7 +35,7 @@ fn suggest(
 ) -> Suggestions {
   accounts = database.members()
   database.read(request, state => {
-    game = without_leavers(access.viewer_for(state, caller, id).game, accounts.value)
+    game = without_deleted_players(access.viewer_for(state, caller, id).game, accounts.value)
     SuggestionQuery { farm, keep, together, limit } = sent.read()
     wanted = suggestions.Wanted { farm, keep: read_strips(keep), together, limit }
     found = suggestions.suggest(game, wanted) catch refusal { fail explain(refusal) }
@@ -54,12 +52,3 @@ fn read_strips(text: Str) -> List<StripId> {
 }
 
 fn read_strip(number: Str) -> StripId? { StripId.of(try number.to_int()) }
-
-// A game names a deleted account until it's cleared, but no swap with that farm can be agreed.
-fn without_leavers(game: Game, accounts: Members) -> Game {
-  players = game.players.map(player => {
-    if player is some(member) and accounts.get(member) is not none { copy player } else { none }
-  })
-
-  Game { ..game, players }
-}
