@@ -37,7 +37,7 @@ pub fn State.clear_account_from_a_game(edit self, member: Str) -> Bool {
     :player(farm) => {
       game.players[farm] = none
       @save_game(id, game)
-      @lapse_swaps(id, :with_party(farm))  // The farm's next player hasn't consented to them.
+      @lapse_swaps(id, :farm_vacated(farm))
     }
   }
 

@@ -47,42 +47,14 @@ pub fn effects(terms: Terms, game: Game) -> List<Effect> {
   })
 }
 
-// ## What one swap does to another
-
-// A game with its outlook, which is worked out once however many swaps are weighed against it.
-pub type Baseline { pub readonly game: Game, accounts: List<FarmAccount> }
-  claim identical(@accounts, outlook(@game))
-
-pub fn Baseline.new(game: Game) -> Baseline { Baseline { game, accounts: outlook(game) } }
-
-// How much higher the farm's margin is in the other game.
-fn Baseline.rise_in(self, other: Game, farm: FarmId) -> Int {
-  (held, rent) = (other.leases.held_by(farm), other.rent_roll.net[farm])
-  books.farm_account(other.leases.valley, farm, held, rent, :fair).margin - @accounts[farm].margin
-}
-
-// Whether the terms are impossible in either game, or would do less for one of these farms in the
-// later. Hundreds of swaps may be weighed in one change, so this prices no other farm.
-pub fn is_spoiled(terms: Terms, farms: [FarmId], before: Baseline, after: Baseline) -> Bool {
-  claim result or keeps_its_worth(terms, farms, before.game, after.game)
-  claim if effects(terms, before.game) returns _ and effects(terms, after.game) returns _ {
-    result != keeps_its_worth(terms, farms, before.game, after.game)
-  }
-
-  now = terms.applied_to(after.game) catch _ { return true }
-  was = terms.applied_to(before.game) catch _ { return true }
-  terms.parties()
-    .any(farm => farms.has(farm) and after.rise_in(now, farm) < before.rise_in(was, farm))
-}
-
 // The terms are possible in both games, and are forecast to do no less for these farms in the
 // later.
-pub spec fn keeps_its_worth(terms: Terms, farms: [FarmId], before: Game, after: Game) -> Bool {
+pub spec fn keeps_its_worth(terms: Terms, farms: [FarmId], earlier: Game, later: Game) -> Bool {
   opaque
 
-  terms.are_possible(before)
-    and terms.are_possible(after)
-    and if effects(terms, before) returns was and effects(terms, after) returns now {
+  terms.are_possible(earlier)
+    and terms.are_possible(later)
+    and if effects(terms, earlier) returns was and effects(terms, later) returns now {
       every i, effect in now { not farms.has(effect.farm) or effect.margin >= was[i].margin }
     }
 }

@@ -3,7 +3,6 @@ import tasks
 import server/scenarios { kill, start }
 import ./matches { Match, refusal, three_way, with_server }
 import ./samples { give, long_dale, pay }
-import ./swap { Terms }
 
 with scenarios
 

@@ -24,7 +24,7 @@ claim never uses private_rows.read_as except [
   access.writer_for,
   access.invited_to,
   state.State.lapse_swaps,
-  state.State.save_holdings,
+  state.State.save_holdings_and_lapses,
   state.State.clear_account_from_a_game,
   state.State.rules,
 ]

@@ -58,7 +58,7 @@ fn vacated_farms_have_no_open_swap(state: State, game_id: Str, was: Game, now: G
 
 fn has_open_swap(state: State, game_id: Str, farm: FarmId) -> Bool {
   claim if every key: (Text, Text) {
-    key.0 != game_id or not is_due_to_lapse(state.swaps.row(key), :with_party(farm))
+    key.0 != game_id or is_settled_or_spared(state.swaps.row(key), :farm_vacated(farm))
   } {
     not result
   }

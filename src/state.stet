@@ -1,14 +1,15 @@
 // The stored data, and the rules that it follows. Rows are kept in memory, and each change is
 // synced to a log on disk before its response is sent.
-part deleted_accounts, rules
+part deleted_accounts, rules, state_lapses
 
 import server/members { Members }
 import server/private_rows { Private }
 import server/saved_state { Tx }
 import server/store
 import ./books { Weather }
-import ./forecast { Baseline }
+import ./forecast
 import ./game { Game }
+import ./lapse { Baseline, Event }
 import ./rents
 import ./season { Report }
 import ./swap { Refusal, Rents, Status, Swap, Terms }
@@ -138,17 +139,16 @@ pub fn State.add_consent(
   if has_deleted_party(swap.terms, game, accounts) { fail Refusal.not_open(:lapsed) }
 
   @save_swap(game_id, id, answered)
-  if answered.status is :agreed { @save_holdings(game_id, swapped) }
+  if answered.status is :agreed { @save_holdings_and_lapses(game_id, swapped) }
   answered
 }
 
-// Saves just the leases and the rents, since a player's copy of a game has no invitation. The open
-// swaps that this spoils lapse.
-fn State.save_holdings(edit self, id: Str, swapped: Game) {
-  before = @game(id) else panic("a swap's game exists")
-  after = Game { ..before, leases: swapped.leases, rent_roll: swapped.rent_roll }
-  @save_game(id, after)
-  @lapse_swaps(id, :spoiled_between(Baseline(before), Baseline(after)))
+// Saves just the leases and the rents, since a player's copy of a game has no invitation.
+fn State.save_holdings_and_lapses(edit self, id: Str, swapped: Game) {
+  earlier = @game(id) else panic("a swap's game exists")
+  later = Game { ..earlier, leases: swapped.leases, rent_roll: swapped.rent_roll }
+  @save_game(id, later)
+  @lapse_swaps(id, :swap_agreed(Baseline(earlier), Baseline(later)))
 }
 
 // Saves the end of a season, with its report. These claims are for the rules' proofs too.
@@ -181,69 +181,8 @@ pub fn State.end_season(
   report = season.close(edit next, number, weather)
   @save_game(game_id, next)
   @add_report(game_id, report)
-  @lapse_swaps(game_id, :all)  // Their parties consented for more seasons than are now left.
+  @lapse_swaps(game_id, :season_ended)
   report
-}
-
-// Which of a game's open swaps can no longer stand.
-pub type Lapsing = all | spoiled_between(Baseline, Baseline) | with_party(FarmId)
-
-fn Lapsing.covers(self, swap: Swap) -> Bool {
-  match self {
-    :all => true
-    :spoiled_between(before, after) => forecast.is_spoiled(swap.terms, swap.consents, before, after)
-    :with_party(farm) => swap.terms.parties().has(farm)
-  }
-}
-
-pub fn State.lapse_swaps(edit self, game_id: Str, which: Lapsing) {
-  claim identical(@games, old @games) and identical(@reports, old @reports)
-  claim every key: (Text, Text) { is_kept_or_lapsed(old self, self, game_id, key) }
-  claim every key: (Text, Text) {
-    key.0 != game_id or not is_due_to_lapse(@swaps.row(key), which)
-  }
-
-  rows = @swaps.all_with_key(it => it.status, (game_id, Status.open.name)).to_list()
-  for done, (key, stored) in rows {
-    invariant every i in 0..done { not is_due_to_lapse(@swaps.row(rows[i].0), which) }
-    invariant every other: (Text, Text) { is_kept_or_lapsed(old self, self, game_id, other) }
-
-    prove key.0 == game_id and identical((old @swaps).row(key), some(stored))
-    var swap = contents(stored)
-    if which.covers(swap) {
-      swap.lapse()
-      @save_swap(game_id, key.1, swap)
-      prove has_lapsed(some(stored), @swaps.row(key))
-    }
-  }
-}
-
-// A forecast isn't proved to return, so a swap is spared only if `covers` returned false.
-spec fn is_due_to_lapse(row: Private<Swap>?, which: Lapsing) -> Bool {
-  row is some(stored)
-    and contents(stored).status is :open
-    and not (which.covers(contents(stored)) returns _ and not which.covers(contents(stored)))
-}
-
-// Only that game's swaps may have lapsed.
-spec fn is_kept_or_lapsed(before: State, after: State, game_id: Str, key: (Text, Text)) -> Bool {
-  identical(before.swaps.row(key), after.swaps.row(key))
-    or (key.0 == game_id and has_lapsed(before.swaps.row(key), after.swaps.row(key)))
-}
-
-spec fn has_lapsed(old_row: Private<Swap>?, new_row: Private<Swap>?) -> Bool {
-  (some(old_stored), some(new_stored)) = (old_row, new_row) else return false
-  (was, now) = (contents(old_stored), contents(new_stored))
-  was.status is :open
-    and now.status is :lapsed
-    and is_same_offer(was, now)
-    and identical(now.consents, was.consents)
-}
-
-spec fn is_same_offer(was: Swap, now: Swap) -> Bool {
-  identical(now.terms, was.terms)
-    and now.proposer == was.proposer
-    and now.has_changed_rents == was.has_changed_rents
 }
 
 // The game that's saved under an id. Only claims can call this.

@@ -114,7 +114,7 @@ pub spec fn Terms.were_carried_out(self, before: Game, after: Game) -> Bool {
     and rents.differ_by(before.rent_roll, after.rent_roll, @rents)
 }
 
-// A swap lapses when something that its parties relied on has changed.
+// lapse.stet says when a swap lapses.
 pub type Status = open | agreed | declined | lapsed
 pub Status is Json
 
