@@ -1,6 +1,6 @@
 // The stored data, and the rules that it follows. Rows are kept in memory, and each change is
 // synced to a log on disk before its response is sent.
-part deleted_accounts, rules, state_lapses
+part deleted_accounts, quotas, rules, state_consents, state_lapses, state_seasons
 
 import server/members { Members }
 import server/private_rows { Private }
@@ -83,108 +83,6 @@ pub fn State.save_swap(edit self, game_id: Str, id: Str, take swap: Swap) {
   @swaps.put((game_id, id), Private(game_id, swap))
 }
 
-// Saves a farm's consent to a swap, and all that follows if it was the last one needed. The rules
-// are proved from these claims, which spares their proofs the game's logic.
-pub fn State.add_consent(
-  edit self,
-  key: (Text, Text),
-  swap: Swap,
-  farm: FarmId,
-  seen: Rents?,
-  game: Game,
-  accounts: Members,
-) -> Swap {
-  proved require @saved_game(key.0) is some(saved)
-    and identical(saved.players, game.players)
-    and identical(saved.leases, game.leases)
-    and identical(saved.rent_roll, game.rent_roll)
-  claim identical(@reports, old @reports)
-  claim if succeeds {
-    identical(@swaps.row(key), some(Private(key.0, result)))
-      and swap.status is :open
-      and is_same_offer(swap, result)
-      and every other in result.consents { other == farm or swap.consents.has(other) }
-  }
-
-  claim every other: (Text, Text) {
-    other == key or is_kept_or_lapsed(old self, self, key.0, other)
-  }
-
-  claim if succeeds and result.status is :agreed {
-    @games.differs_only_at(old @games, key.0)
-      and (old @games).row(key.0) is some(old_stored)
-      and @games.row(key.0) is some(new_stored)
-      and contents(old_stored).differs_only_in_holdings(contents(new_stored))
-      and swap.terms.were_carried_out(contents(old_stored), contents(new_stored))
-  } else {
-    identical(@games, old @games)
-  }
-
-  claim if (old @swaps).row(key) is some(stored) and contents(stored).status is :open {
-    every_change_has_a_swap(old self, self)
-  }
-
-  claim open_swaps_keep_their_worth(old self, self)
-  claim if succeeds {
-    seen == swap.terms.rents or (seen is none and not swap.has_changed_rents)
-  }
-
-  claim if succeeds { parties_have_accounts(swap.terms, game.players, accounts) }
-
-  (game_id, id) = key
-  var answered = swap, swapped = game
-  answered.consent(farm, edit swapped, seen)
-
-  // The swap is still open only because its game hasn't yet been cleared of that account.
-  if has_deleted_party(swap.terms, game, accounts) { fail Refusal.not_open(:lapsed) }
-
-  @save_swap(game_id, id, answered)
-  if answered.status is :agreed { @save_holdings_and_lapses(game_id, swapped) }
-  answered
-}
-
-// Saves just the leases and the rents, since a player's copy of a game has no invitation.
-fn State.save_holdings_and_lapses(edit self, id: Str, swapped: Game) {
-  earlier = @game(id) else panic("a swap's game exists")
-  later = Game { ..earlier, leases: swapped.leases, rent_roll: swapped.rent_roll }
-  @save_game(id, later)
-  @lapse_swaps(id, :swap_agreed(Baseline(earlier), Baseline(later)))
-}
-
-// Saves the end of a season, with its report. These claims are for the rules' proofs too.
-pub fn State.end_season(
-  edit self,
-  game_id: Str,
-  game: Game,
-  number: Int,
-  weather: Weather,
-) -> Report {
-  claim every key: (Text, Text) { is_kept_or_lapsed(old self, self, game_id, key) }
-  claim if succeeds {
-    number == game.season
-      and number <= game.season_count
-      and @games.differs_only_at(old @games, game_id)
-      and @games.row(game_id) is some(stored)
-      and identical(contents(stored), Game { ..game, season: number + 1 })
-  }
-
-  claim if succeeds {
-    @reports.differs_only_at(old @reports, (game_id, number))
-      and (old @reports).row((game_id, number)) is none
-      and @reports.row((game_id, number)) is some(stored)
-      and identical(contents(stored), result)
-      and result.season == number
-      and result.is_true_to(game)
-  }
-
-  var next = game
-  report = season.close(edit next, number, weather)
-  @save_game(game_id, next)
-  @add_report(game_id, report)
-  @lapse_swaps(game_id, :season_ended)
-  report
-}
-
 // The game that's saved under an id. Only claims can call this.
 pub spec fn State.saved_game(self, id: Str) -> Game? {
   stored = try @games.row(id)
@@ -204,7 +102,8 @@ pub State is saved_state.Stored {
   // This runs after every change, whichever route made it. If a rule is broken, nothing is saved.
   // Each `proved require` also shows that no route or job could break that rule.
   fn rules(before: State, after: State, edit tx: Tx) {
-    State { games, swaps, reports: _ } = after  // A new table won't compile until it's listed here.
+    // A new table won't compile until it's listed here.
+    State { games: _, swaps: _, reports: _ } = after
 
     tx.guard_rule("strips and rents change only by an agreed swap", only_by_swap(before, after))
     if not tx.skips_proof {
@@ -289,33 +188,6 @@ pub State is saved_state.Stored {
       proved require no_deleted_agent_invites(before, after, tx.members)
     }
 
-    // These limits are for each farm, so that one player can't use up another's share.
-    few_open = swaps.all_new_values(
-      before.swaps,
-      stored => (stored.owner, Int(contents(stored).proposer)),
-      proposer => swaps.count_by(it => it.open_proposer, proposer) <= 20,
-    )
-    tx.guard_rule(
-      "a farm has at most 20 open proposals",
-      few_open,
-      message: "You have too many open proposals. Decline one first.",
-    )
-
-    few_in_all = swaps.all_new_values(
-      before.swaps,
-      stored => (stored.owner, Int(contents(stored).proposer)),
-      proposer => swaps.count_by(it => it.proposer, proposer) <= 500,
-    )
-    tx.guard_rule(
-      "a farm proposes at most 500 swaps",
-      few_in_all,
-      message: "You have proposed too many swaps in this game.",
-    )
-
-    tx.guard_rule(
-      "an agent runs at most 100 games",
-      games.count_by(it => it.agent, tx.user_id) <= 100,
-      message: "You run too many games. Delete one first.",
-    )
+    enforce_quotas(before, after, edit tx)
   }
 }

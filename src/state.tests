@@ -13,16 +13,6 @@ fn broken_rule<E>(before: State, user_id: Str, make_edit: fn(edit State) fails E
 
 fn vacant_game() -> Game { Game { ..small_game(), players: [none, none, none] } }
 
-fn add_games(edit state: State, count: Int) {
-  for i in 0..count { state.add_game("{i}", vacant_game()) }
-}
-
-test "an agent runs at most 100 games" {
-  expect broken_rule(State {}, "agent", state => add_games(edit state, 100)) is none
-  expect broken_rule(State {}, "agent", state => add_games(edit state, 101))
-    == "You run too many games. Delete one first."
-}
-
 fn offer() -> Swap {
   Swap.propose(0, Terms { moves: [give(3, 0, 2), give(2, 2, 0)] }, small_game())
 }
@@ -151,21 +141,6 @@ test "a season's report never changes, but goes when its game does" {
 
   played.remove_game("g")
   expect played.reports.size() == 0
-}
-
-// The rule that Ann would break by adding this many copies of a swap to her one offer.
-fn after_adding(count: Int, swap: Swap) -> Text? {
-  broken_rule(with_offer(), "ann", state => for i in 0..count { state.add_swap("g", "{i}", swap) })
-}
-
-test "a farm has at most 20 open proposals, and 500 in all" {
-  var swap = offer()
-  expect after_adding(19, swap) is none
-  expect after_adding(20, swap) == "You have too many open proposals. Decline one first."
-
-  swap.decline(0)
-  expect after_adding(499, swap) is none
-  expect after_adding(500, swap) == "You have proposed too many swaps in this game."
 }
 
 // ## People
