@@ -1,5 +1,5 @@
-// The stored data, and the rules that it follows. Rows are kept in memory, and each change is
-// synced to a log on disk before its response is sent.
+// The stored tables. Rows are kept in memory, and each change is synced to a log on disk before its
+// response is sent. This module's parts have the larger changes, and the rules that all must pass.
 part deleted_accounts, quotas, rules, state_consents, state_lapses, state_seasons
 
 import server/members { Members }
@@ -100,94 +100,26 @@ pub State is saved_state.Stored {
   keeps_members = true
 
   // This runs after every change, whichever route made it. If a rule is broken, nothing is saved.
-  // Each `proved require` also shows that no route or job could break that rule.
   fn rules(before: State, after: State, edit tx: Tx) {
     // A new table won't compile until it's listed here.
     State { games: _, swaps: _, reports: _ } = after
 
-    tx.guard_rule("strips and rents change only by an agreed swap", only_by_swap(before, after))
+    enforce_rules_on_swaps(before, after, edit tx)
+    enforce_rules_on_seasons(before, after, edit tx)
+    enforce_rules_on_people(before, after, edit tx)
+    enforce_quotas(before, after, edit tx)
+
+    // These rules are only proved, and the prover needs them to be listed here. A function passes
+    // on its helpers' `proved require` lines to the routes only if it has one of its own.
+    //
+    // `skips_proof` lets off the tests that break a rule on purpose, as `keeps_rule` does by
+    // itself. No route or job can set it, since package.stet forbids that.
     if not tx.skips_proof {
       proved require every_change_has_a_swap(before, after)
       proved require open_swaps_keep_their_worth(before, after)
       proved require new_reports_are_true(before, after)
-    }
-
-    kept_in_full = tx.keeps_rule("an agreed swap is carried out exactly", in_full(before, after))
-    proved require kept_in_full
-
-    kept_swaps_bind =
-      tx.keeps_rule("a swap is final, but for its rents while it's open", swaps_bind(before, after))
-    proved require kept_swaps_bind
-
-    kept_own_rents = tx.keeps_rule(
-      "only its proposer changes a swap's rents",
-      own_rents(before, after, tx.user_id),
-    )
-    proved require kept_own_rents
-
-    kept_own_consent =
-      tx.keeps_rule("only a farm's player consents for it", own_consent(before, after, tx.user_id))
-    proved require kept_own_consent
-
-    kept_rent_changes_show =
-      tx.keeps_rule("a swap whose rents have changed says so", rent_changes_show(before, after))
-    proved require kept_rent_changes_show
-
-    kept_start = tx.keeps_rule(
-      "a game starts afresh, and keeps its deal and its length",
-      start_stands(before, after),
-    )
-    proved require kept_start
-
-    kept_seasons_in_order = tx.keeps_rule(
-      "seasons end one at a time, each with a report",
-      seasons_in_order(before, after),
-    )
-    proved require kept_seasons_in_order
-
-    kept_reports_in_season =
-      tx.keeps_rule("a report is made only as its season ends", reports_in_season(before, after))
-    proved require kept_reports_in_season
-
-    kept_reports_stand =
-      tx.keeps_rule("a season's report never changes", reports_stand(before, after))
-    proved require kept_reports_stand
-
-    kept_agent = tx.keeps_rule(
-      "a game is its maker's to run and to delete",
-      agent_stays(before, after, tx.user_id),
-    )
-    proved require kept_agent
-
-    kept_own_farm = tx.keeps_rule(
-      "a player takes only a vacant farm, and gives up only their own",
-      own_farm(before, after, tx.user_id),
-    )
-    proved require kept_own_farm
-
-    kept_one_farm_each = tx.keeps_rule(
-      "nobody plays two farms, and the agent plays none",
-      one_farm_each(before, after),
-    )
-    proved require kept_one_farm_each
-
-    kept_no_swap_inherited =
-      tx.keeps_rule("a player who leaves has no swap left open", no_swap_inherited(before, after))
-    proved require kept_no_swap_inherited
-
-    kept_only_insiders =
-      tx.keeps_rule("only those in a game change it", only_insiders(before, after, tx.user_id))
-    proved require kept_only_insiders
-
-    kept_agent_reports =
-      tx.keeps_rule("only the agent ends a season", agent_reports(before, after, tx.user_id))
-    proved require kept_agent_reports
-
-    if not tx.skips_proof {
       proved require no_deleted_party_agrees(before, after, tx.members)
       proved require no_deleted_agent_invites(before, after, tx.members)
     }
-
-    enforce_quotas(before, after, edit tx)
   }
 }
