@@ -1,5 +1,6 @@
-// These tests break each rule in `State.rules` on purpose. The routes never do, so nothing else
-// would notice if a rule were weakened or removed.
+// These tests break each rule that's checked in rules.stet on purpose, in its order. The routes
+// never do, so nothing else would notice if a rule were weakened or removed. The tests of this
+// module's parts share the first four helpers.
 import ./game
 import ./samples { give, pay, small_game }
 
@@ -24,6 +25,8 @@ fn with_offer() -> State {
   state.add_swap("g", "s", offer())
   state
 }
+
+// ## Swaps
 
 fn accept(edit state: State) {
   var game = small_game(), swap = offer()
@@ -52,13 +55,6 @@ test "half a swap can't be saved" {
   }) == "an agreed swap is carried out exactly"
 }
 
-test "only a farm's player consents for it" {
-  rule = "only a farm's player consents for it"
-  expect broken_rule(with_offer(), "cy", accept) is none
-  expect broken_rule(with_offer(), each("ann", "agent", ""), accept) == rule
-  expect broken_rule(with_offer(), "cy", state => state.add_swap("g", "forged", offer())) == rule
-}
-
 // Ann's offer, with a rent that one farm pays her.
 fn with_rent_from(payer: FarmId) -> Terms { Terms { ..offer().terms, rents: [pay(payer, 0, 5)] } }
 
@@ -73,30 +69,6 @@ fn after_replacing(user_id: Str, was: Swap, now: Swap) -> Text? {
   var before = with_offer()
   before.save_swap("g", "s", was)
   broken_rule(before, user_id, state => state.save_swap("g", "s", now))
-}
-
-test "a consent isn't carried over to other rents" {
-  var game = small_game(), was = Swap.propose(0, with_rent_from(1), small_game())
-  was.consent(1, edit game)
-
-  // Ann would keep Bo's consent to a higher rent.
-  var now = copy was
-  now.change_rents(0, [pay(1, 0, 500)], game)
-  expect after_replacing("ann", was, now) is none
-  now.consent(1, edit game, seen: now.terms.rents)
-  expect after_replacing("ann", was, now) == "only a farm's player consents for it"
-}
-
-test "only its proposer changes a swap's rents" {
-  expect after_replacing("ann", offer(), changed_offer()) is none
-  expect after_replacing(each("bo", "cy", "agent", ""), offer(), changed_offer())
-    == "only its proposer changes a swap's rents"
-}
-
-test "a swap whose rents have changed says so" {
-  rule = "a swap whose rents have changed says so"
-  unmarked = Swap.propose(0, with_rent_from(2), small_game())
-  expect after_replacing("ann", each(offer(), changed_offer()), unmarked) == rule
 }
 
 test "a swap is final, but for its rents while it's open" {
@@ -125,9 +97,100 @@ test "a swap is final, but for its rents while it's open" {
   expect broken_rule(agreed, "agent", state => state.remove_game("g")) is none
 }
 
+test "only its proposer changes a swap's rents" {
+  expect after_replacing("ann", offer(), changed_offer()) is none
+  expect after_replacing(each("bo", "cy", "agent", ""), offer(), changed_offer())
+    == "only its proposer changes a swap's rents"
+}
+
+test "only a farm's player consents for it" {
+  rule = "only a farm's player consents for it"
+  expect broken_rule(with_offer(), "cy", accept) is none
+  expect broken_rule(with_offer(), each("ann", "agent", ""), accept) == rule
+  expect broken_rule(with_offer(), "cy", state => state.add_swap("g", "forged", offer())) == rule
+}
+
+test "a consent isn't carried over to other rents" {
+  var game = small_game(), was = Swap.propose(0, with_rent_from(1), small_game())
+  was.consent(1, edit game)
+
+  // Ann would keep Bo's consent to a higher rent.
+  var now = copy was
+  now.change_rents(0, [pay(1, 0, 500)], game)
+  expect after_replacing("ann", was, now) is none
+  now.consent(1, edit game, seen: now.terms.rents)
+  expect after_replacing("ann", was, now) == "only a farm's player consents for it"
+}
+
+test "a swap whose rents have changed says so" {
+  rule = "a swap whose rents have changed says so"
+  unmarked = Swap.propose(0, with_rent_from(2), small_game())
+  expect after_replacing("ann", each(offer(), changed_offer()), unmarked) == rule
+}
+
+// ## Seasons
+
+test "a game starts afresh, and keeps its deal and its length" {
+  rule = "a game starts afresh, and keeps its deal and its length"
+  other_leases = small_game().leases.after([give(3, 0, 2)])
+  other_rents = small_game().rent_roll.after([pay(0, 2, 1)])
+  for game in [
+    Game { ..vacant_game(), season: 2 },
+    Game { ..vacant_game(), leases: other_leases },
+    Game { ..vacant_game(), rent_roll: other_rents },
+  ] {
+    expect broken_rule(State {}, "agent", state => state.add_game("g", game)) == rule
+  }
+
+  for game in [
+    Game { ..small_game(), dealt: other_leases },
+    Game { ..small_game(), season_count: 3 },
+  ] {
+    expect broken_rule(with_offer(), "agent", state => state.save_game("g", game)) == rule
+  }
+}
+
 fn first_report(weather: Weather) -> Private<Report> {
   var game = small_game()
   Private("g", season.close(edit game, 1, weather))
+}
+
+// The rule that the agent would break by moving a game of two seasons from one to another, and
+// adding reports under these numbers.
+fn after_moving_on(from: Int, to: Int, reported: [Int]) -> Text? {
+  var before = State {}
+  before.add_game("g", Game { ..small_game(), season: from })
+  broken_rule(before, "agent", state => {
+    state.save_game("g", Game { ..small_game(), season: to })
+    for number in reported {
+      state.add_report("g", Report { ..contents(first_report(:fair)), season: number })
+    }
+  })
+}
+
+test "seasons end one at a time, each with a report" {
+  rule = "seasons end one at a time, each with a report"
+  expect after_moving_on(1, 2, [1]) is none
+  expect after_moving_on(2, 3, [2]) is none
+  expect after_moving_on(1, 2, []) == rule
+  expect after_moving_on(1, 3, [1]) == rule
+  expect after_moving_on(2, 1, []) == rule
+  expect after_moving_on(3, 4, [3]) == rule
+}
+
+test "a report is made only as its season ends" {
+  rule = "a report is made only as its season ends"
+  expect after_moving_on(1, 1, [1]) == rule
+  expect after_moving_on(1, 2, [1, 2]) == rule
+  expect after_moving_on(2, 3, [1, 2]) == rule
+  expect broken_rule(State {}, "agent", state => state.reports.put(("g", 1), first_report(:dry)))
+    == rule
+
+  mislabeled = Private("g", Report { ..contents(first_report(:dry)), season: 2 })
+  expect broken_rule(with_offer(), "agent", state => {
+    state.save_game("g", Game { ..small_game(), season: 2 })
+    state.reports.put(("g", 1), mislabeled)
+  }) == rule
 }
 
 test "a season's report never changes, but goes when its game does" {
@@ -141,6 +204,14 @@ test "a season's report never changes, but goes when its game does" {
 
   played.remove_game("g")
   expect played.reports.size() == 0
+}
+
+test "only the agent ends a season" {
+  expect broken_rule(with_offer(), "ann", state => {
+    var game = small_game()
+    state.add_report("g", season.close(edit game, 1, :fair))
+    state.save_game("g", game)
+  }) == "only the agent ends a season"
 }
 
 // ## People
@@ -205,72 +276,4 @@ test "only those in a game change it" {
 
   renamed = Game { ..small_game(), name: "Mine" }
   expect broken_rule(with_offer(), outsider, state => state.save_game("g", renamed)) == rule
-}
-
-// ## Seasons
-
-test "only the agent ends a season" {
-  expect broken_rule(with_offer(), "ann", state => {
-    var game = small_game()
-    state.add_report("g", season.close(edit game, 1, :fair))
-    state.save_game("g", game)
-  }) == "only the agent ends a season"
-}
-
-test "a game starts afresh, and keeps its deal and its length" {
-  rule = "a game starts afresh, and keeps its deal and its length"
-  other_leases = small_game().leases.after([give(3, 0, 2)])
-  other_rents = small_game().rent_roll.after([pay(0, 2, 1)])
-  for game in [
-    Game { ..vacant_game(), season: 2 },
-    Game { ..vacant_game(), leases: other_leases },
-    Game { ..vacant_game(), rent_roll: other_rents },
-  ] {
-    expect broken_rule(State {}, "agent", state => state.add_game("g", game)) == rule
-  }
-
-  for game in [
-    Game { ..small_game(), dealt: other_leases },
-    Game { ..small_game(), season_count: 3 },
-  ] {
-    expect broken_rule(with_offer(), "agent", state => state.save_game("g", game)) == rule
-  }
-}
-
-// The rule that the agent would break by moving a game of two seasons from one to another, and
-// adding reports under these numbers.
-fn after_moving_on(from: Int, to: Int, reported: [Int]) -> Text? {
-  var before = State {}
-  before.add_game("g", Game { ..small_game(), season: from })
-  broken_rule(before, "agent", state => {
-    state.save_game("g", Game { ..small_game(), season: to })
-    for number in reported {
-      state.add_report("g", Report { ..contents(first_report(:fair)), season: number })
-    }
-  })
-}
-
-test "seasons end one at a time, each with a report" {
-  rule = "seasons end one at a time, each with a report"
-  expect after_moving_on(1, 2, [1]) is none
-  expect after_moving_on(2, 3, [2]) is none
-  expect after_moving_on(1, 2, []) == rule
-  expect after_moving_on(1, 3, [1]) == rule
-  expect after_moving_on(2, 1, []) == rule
-  expect after_moving_on(3, 4, [3]) == rule
-}
-
-test "a report is made only as its season ends" {
-  rule = "a report is made only as its season ends"
-  expect after_moving_on(1, 1, [1]) == rule
-  expect after_moving_on(1, 2, [1, 2]) == rule
-  expect after_moving_on(2, 3, [1, 2]) == rule
-  expect broken_rule(State {}, "agent", state => state.reports.put(("g", 1), first_report(:dry)))
-    == rule
-
-  mislabeled = Private("g", Report { ..contents(first_report(:dry)), season: 2 })
-  expect broken_rule(with_offer(), "agent", state => {
-    state.save_game("g", Game { ..small_game(), season: 2 })
-    state.reports.put(("g", 1), mislabeled)
-  }) == rule
 }
