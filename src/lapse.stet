@@ -30,8 +30,8 @@ fn is_spoiled(terms: Terms, farms: [FarmId], earlier: Baseline, later: Baseline)
   // this, so it has no condition.
   claim result or keeps_its_worth(terms, farms, earlier.game, later.game)
 
-  // And no swap lapses needlessly, which the first claim allows. This one needs both forecasts to
-  // return, since `keeps_its_worth` compares no margins otherwise.
+  // Always returning true would meet the first claim, so this one rules out a needless lapse. It
+  // needs both forecasts to return, since `keeps_its_worth` compares no margins otherwise.
   claim if effects(terms, earlier.game) returns _ and effects(terms, later.game) returns _ {
     result != keeps_its_worth(terms, farms, earlier.game, later.game)
   }

@@ -1,7 +1,6 @@
 // These tests break each rule that's checked in rules.stet on purpose, in its order. The routes
 // never do, so nothing else would notice if a rule were weakened or removed. The tests of this
 // module's parts share the first four helpers.
-import ./game
 import ./samples { give, pay, small_game }
 
 // Returns the rule that `user_id` would break by making this edit, if any.
